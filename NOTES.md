@@ -1,0 +1,14 @@
+# Notes
+
+## Open questions
+- **What if the bridge falls asleep just as a command is on its way?** No driver can see that coming. This one reads the status before every command and takes that as the current mode. So a bridge that falls asleep between the read and the command rejects that one command, and the driver recovers.
+- **What's the known mode if the link is dead, or the bridge won't obey?** The driver can't put it to sleep then. Its failure gives the mode that the bridge last reported, or says that it's unknown, and the next call starts by asking again.
+- **What are the chip's commands and bytes?** SPEC.md gives none, so the commands, the pages of eight rows and the CRC-32 are invented here. The driver stops at whole commands, and the program that uses it puts them on its serial link.
+
+## What must always hold
+1. The bridge is never sent a command that its mode forbids.
+2. The display is never switched on before the bridge has been woken.
+3. Nothing is ever written outside the panel.
+4. Updating a region changes every pixel in it, and no other.
+5. If no byte was corrupted, the driver's checksum for a frame is the one that the bridge reports. A picture that arrived damaged is never reported as shown.
+6. After any error, the panel is left in a known mode.
