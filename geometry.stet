@@ -1,0 +1,41 @@
+// The size of a panel, and rectangles on it. Pixel (0, 0) is at the top left.
+
+// The bridge divides a panel into pages of this many rows. Each column of a page is one byte, whose
+// lowest bit is the top row.
+pub const rows_per_page = 8
+
+pub type Length = Size where it >= 1
+
+pub data Resolution { width: Length, height: Length }
+
+pub data Region { x: Int, y: Int, width: Size, height: Size }
+
+// A region was refused because it reaches past the panel's edge.
+pub data OutsidePanel { region: Region, resolution: Resolution }
+
+Resolution is Shown {
+  fn text(self) -> Text { "{@width}x{@height}" }
+}
+
+OutsidePanel is Shown {
+  fn text(self) -> Text {
+    Region { x, y, width, height } = @region
+    "the {width}x{height} region at ({x}, {y}) doesn't fit a {@resolution} panel"
+  }
+}
+
+// The number of pages. If the height isn't a multiple of 8, the last one is only partly visible.
+pub fn Resolution.page_count(self) -> Size {
+  claim (result - 1) * 8 < @height <= result * 8
+
+  (@height + rows_per_page - 1) / rows_per_page
+}
+
+// The region that covers the whole panel.
+pub fn Resolution.whole(self) -> Region { Region { x: 0, y: 0, width: @width, height: @height } }
+
+pub fn Resolution.has_pixel(self, x: Int, y: Int) -> Bool { 0 <= x < @width and 0 <= y < @height }
+
+pub fn Resolution.has_region(self, region: Region) -> Bool {
+  0 <= region.x <= @width - region.width and 0 <= region.y <= @height - region.height
+}
