@@ -1,5 +1,6 @@
 // A picture in the host's memory, laid out in pages as the bridge keeps it.
 import ./geometry { OutsidePanel, Region, Resolution, rows_per_page }
+import ./pages { Address, PageWrite, checksum_of, has_row, rows_between }
 
 pub type Frame { pub readonly resolution: Resolution, pages: List<List<u8>> }
   claim @pages.size == @resolution.page_count()
@@ -35,6 +36,46 @@ pub fn Frame.fill(edit self, region: Region, is_lit: Bool = true) fails OutsideP
   }
 }
 
+// Splits a region into one write for each page that it touches, from the top down.
+internal fn Frame.page_writes(self, region: Region) -> List<PageWrite> {
+  require @resolution.has_region(region)
+
+  var writes = List<PageWrite>()
+  if region.width == 0 or region.height == 0 { return writes }
+  last_row = region.y + region.height - 1
+  for page in region.y / rows_per_page..last_row / rows_per_page + 1 {
+    writes.push(@page_write(region, page))
+  }
+
+  writes
+}
+
+// The part of a region that lies in one page.
+fn Frame.page_write(self, region: Region, page: Size) -> PageWrite {
+  require @resolution.has_region(region), page < @resolution.page_count()
+
+  top = region.y - page * rows_per_page
+  rows = rows_between(top, top + region.height)
+  PageWrite {
+    address: Address { page, column: region.x, rows },
+    bytes: @pages[page][region.x..region.x + region.width].map(byte => byte & rows),
+  }
+}
+
+// Changes the frame as the write changes the panel.
+internal fn Frame.apply(edit self, write: PageWrite) {
+  require write.fits(@resolution)
+
+  Address { page, column, rows } = write.address
+  for at, new_byte in write.bytes {
+    edit byte = @pages[page][column + at]
+    byte = (byte & ~rows) | (new_byte & rows)
+  }
+}
+
+// The checksum that the bridge reports once it has received this whole frame intact.
+pub fn Frame.checksum(self) -> u32 { checksum_of(@page_writes(@resolution.whole())) }
+
 // One line for each row, with # for a lit pixel and . for a dark one.
 Frame is Shown {
   fn text(self) -> Text {
@@ -51,9 +92,3 @@ Frame is Shown {
 }
 
 pub Frame is Equal
-
-fn has_row(byte: u8, row: Int) -> Bool {
-  require 0 <= row < rows_per_page
-
-  ((byte >> row) & 1) == 1
-}

@@ -24,3 +24,51 @@ test "a region that crosses the edge fills nothing" {
   expect frame.fill(region) fails OutsidePanel { region, resolution: narrow }
   expect frame == Frame.new(narrow)
 }
+
+fn all_lit(resolution: Resolution) -> Frame {
+  var frame = Frame.new(resolution)
+  frame.fill(resolution.whole())
+  frame
+}
+
+test "a region is split at the edges of pages" {
+  frame = all_lit(Resolution { width: 5, height: 24 })
+  expect frame.page_writes(Region { x: 2, y: 6, width: 2, height: 13 }) == [
+    PageWrite { address: Address { page: 0, column: 2, rows: 0xc0 }, bytes: [0xc0, 0xc0] },
+    PageWrite { address: Address { page: 1, column: 2, rows: 0xff }, bytes: [0xff, 0xff] },
+    PageWrite { address: Address { page: 2, column: 2, rows: 0x07 }, bytes: [0x07, 0x07] },
+  ]
+}
+
+test "an empty region needs no writes" {
+  (width, height) = each((0, 3), (3, 0))
+  expect Frame.new(narrow).page_writes(Region { x: 0, y: 1, width, height }).is_empty()
+}
+
+test "the writes for any region of a small panel change exactly its pixels" {
+  resolution = Resolution { width: 3, height: 19 }
+  is_lit = each(true, false)
+  (dark, lit) = (Frame.new(resolution), all_lit(resolution))
+  (before, source) = if is_lit { (dark, lit) } else { (lit, dark) }
+  for (x, width) in [(0, 1), (0, 3), (1, 1), (1, 2)] {
+    for y in 0..=19 {
+      for height in 0..=19 - y {
+        region = Region { x, y, width, height }
+        var written = copy before, filled = copy before
+        for write in source.page_writes(region) { written.apply(write) }
+        filled.fill(region, is_lit)
+        expect written == filled
+      }
+    }
+  }
+}
+
+test "a frame's checksum is the CRC-32 of its pages in order" {
+  // These bytes are "123456789", whose CRC-32 is the standard's check value.
+  frame = Frame {
+    resolution: Resolution { width: 3, height: 24 },
+    pages: [['1', '2', '3'], ['4', '5', '6'], ['7', '8', '9']],
+  }
+
+  expect frame.checksum() == 0xcbf4_3926
+}

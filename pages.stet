@@ -1,0 +1,34 @@
+// Pixels in the form that the bridge takes them: a run of columns in one page.
+import crc
+import ./geometry { Resolution, rows_per_page }
+
+// Where a write goes. It starts at `column`, and changes only the page's rows whose bits are set in
+// `rows`. That lets a region start or end in the middle of a page.
+pub data Address { page: Size, column: Size, rows: u8 }
+
+// One byte for each column, from the address rightward.
+pub data PageWrite { address: Address, bytes: List<u8> }
+
+pub fn PageWrite.fits(self, resolution: Resolution) -> Bool {
+  @address.page < resolution.page_count() and @address.column + @bytes.size <= resolution.width
+}
+
+// What the bridge's checksum is after these writes, if it was cleared before them.
+pub fn checksum_of(writes: [PageWrite]) -> u32 {
+  var checksum: u32 = 0
+  for write in writes { checksum = crc.crc32(checksum, write.bytes) }
+  checksum
+}
+
+pub fn has_row(byte: u8, row: Int) -> Bool {
+  require 0 <= row < rows_per_page
+
+  ((byte >> row) & 1) == 1
+}
+
+// The bits for a page's rows from `top` up to `bottom`, either of which may lie outside the page.
+pub fn rows_between(top: Int, bottom: Int) -> u8 { rows_above(bottom) & ~rows_above(top) }
+
+fn rows_above(row: Int) -> u8 {
+  if row <= 0 { 0 } else if row >= rows_per_page { 0xff } else { (u8(1) << row) - 1 }
+}
