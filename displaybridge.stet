@@ -2,9 +2,13 @@
 
 pub module
 
+part bridge
+
 import ./frame
 import ./geometry
+import ./pages
 
+pub type Address = pages.Address
 pub type Length = geometry.Length
 
 pub type Frame = frame.Frame

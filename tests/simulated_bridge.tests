@@ -1,0 +1,83 @@
+// The simulated bridge by itself, with no driver.
+import displaybridge { Address, Bridge, Command, Mode, Resolution, SimulatedBridge, Status }
+
+with Bridge = SimulatedBridge.new(Resolution { width: 3, height: 10 })
+
+const top_left = Address { page: 0, column: 0, rows: 0xff }
+
+fn send_all(commands: [Command]) {
+  for command in commands { expect Bridge.send(command) == :accepted }
+}
+
+fn bring_to(mode: Mode) {
+  if mode != :asleep { send_all([:wake]) }
+  if mode == :on { send_all([:display_on]) }
+}
+
+test "it starts asleep" with displaybridge {
+  expect Bridge.status() == :ok(Status { mode: :asleep, address: none, checksum: 0 })
+}
+
+test "each command is accepted in just one mode" {
+  (command, needs, leads_to) = each(
+    (Command.wake, Mode.asleep, Mode.awake),
+    (:display_on, :awake, :on),
+    (:display_off, :on, :awake),
+    (:sleep, :awake, :asleep),
+    (:clear_checksum, :on, :on),
+    (:set_page(top_left), :on, :on),
+  )
+
+  mode = each(Mode.all)
+  bring_to(mode)
+  if mode == needs {
+    expect Bridge.send(command) == :accepted and Bridge.mode == leads_to
+  } else {
+    expect Bridge.send(command) == :rejected and Bridge.mode == mode
+    expect Bridge.rejected == [command]
+  }
+}
+
+test "each write needs an address of its own" {
+  bring_to(each(Mode.all))
+  expect Bridge.send(:write([1])) == :rejected
+  if Bridge.mode != :on { return }
+
+  send_all([:set_page(top_left), :write([1])])
+  expect Bridge.send(:write([1])) == :rejected
+  send_all([:set_page(top_left), :display_off, :display_on])
+  expect Bridge.send(:write([1])) == :rejected
+}
+
+test "nothing is accepted outside the panel" {
+  bring_to(:on)
+  expect Bridge.send(:set_page(Address { ..top_left, page: 2 })) == :rejected
+  expect Bridge.send(:set_page(Address { ..top_left, column: 3 })) == :rejected
+  send_all([:set_page(Address { ..top_left, column: 2 })])
+  expect Bridge.send(:write([1, 1])) == :rejected
+}
+
+test "a write changes only the rows in its address" {
+  bring_to(:on)
+  send_all([:set_page(Address { page: 0, column: 1, rows: 0xc0 }), :write([0xff, 0x7f])])
+  send_all([:set_page(Address { page: 1, column: 0, rows: 0xff }), :write([0xfe])])
+  expect "{Bridge.screen()}" == "...\n".repeat(6) + ".##\n.#.\n...\n#.."
+}
+
+test "the checksum runs over all writes until it's cleared" {
+  bring_to(:on)
+  for text in ["123", "456", "789"] { send_all([:set_page(top_left), :write(copy text.bytes)]) }
+  expect Bridge.checksum == 0xcbf4_3926
+  send_all([:clear_checksum])
+  expect Bridge.checksum == 0
+}
+
+test "switching the display off hides the pixels, and sleep forgets them" {
+  bring_to(:on)
+  send_all([:set_page(top_left), :write([1]), :display_off])
+  expect not Bridge.screen().is_lit(0, 0)
+  send_all([:display_on])
+  expect Bridge.screen().is_lit(0, 0)
+  send_all([:display_off, :sleep, :wake, :display_on])
+  expect not Bridge.screen().is_lit(0, 0) and Bridge.checksum == 0
+}
