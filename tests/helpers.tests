@@ -1,0 +1,15 @@
+import displaybridge { Bridge, Command, Resolution }
+
+// Three pages, of which the last is only half visible.
+pub const meter = Resolution { width: 6, height: 20 }
+
+// The commands that the bridge has been sent, after the first `skipped` of them.
+pub fn commands_sent(skipped: Size = 0) -> List<Command> {
+  Bridge.send.calls[skipped..].map(call => call.args.command)
+}
+
+pub fn expect_wake_before_display_on() {
+  expect before Bridge.send(command) {
+    command != :display_on or Bridge.send(:wake) returned :accepted
+  }
+}
