@@ -6,7 +6,7 @@ part bridge, failures, protocol
 
 import ./frame
 import ./geometry
-import ./pages
+import ./pages { PageWrite }
 
 pub type Address = pages.Address
 pub type Length = geometry.Length
@@ -17,15 +17,25 @@ pub type Region = geometry.Region
 pub type Resolution = geometry.Resolution
 
 // The driver for one panel. Make one for each bridge, and send that bridge nothing else.
-pub unique type Panel { pub readonly resolution: Resolution }
+pub unique type Panel {
+  // What the panel should be showing. It's kept because the bridge forgets it in its sleep.
+  pub readonly picture: Frame,
+}
 
-// Sends nothing, so it can't fail.
-pub fn Panel.new(resolution: Resolution) -> Panel { Panel { resolution } }
+// Starts with a dark picture. It sends nothing, so it can't fail.
+pub fn Panel.new(resolution: Resolution) -> Panel { Panel { picture: Frame.new(resolution) } }
 
-// Wakes the bridge and switches the display on, from whichever mode it's in.
-pub fn Panel.switch_on(edit self) fails Problem uses Bridge {
-  power_up(read_status().mode)
-  _ = confirm(:on)
+// Brings the bridge up from whichever mode it's in, and draws the picture.
+pub fn Panel.switch_on(edit self) fails Problem uses Bridge { @draw() }
+
+// Draws a whole frame, and brings the bridge up first if it isn't on.
+pub fn Panel.show(edit self, frame: Frame) fails Problem | WrongResolution uses Bridge {
+  if frame.resolution != @picture.resolution {
+    fail WrongResolution { expected: @picture.resolution, given: frame.resolution }
+  }
+
+  @picture = frame
+  @draw()
 }
 
 // Switches the display off and puts the bridge to sleep.
@@ -33,3 +43,8 @@ pub fn Panel.sleep(edit self) fails Problem uses Bridge { power_down() }
 
 // Reads back the bridge's mode and checksum.
 pub fn Panel.status(edit self) -> Status fails Problem uses Bridge { read_status() }
+
+fn Panel.draw(edit self) fails Problem {
+  power_up(read_status().mode)
+  transfer(@picture.page_writes(@picture.resolution.whole()))
+}

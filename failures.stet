@@ -2,10 +2,17 @@
 part of displaybridge
 
 pub type Problem =
-  | no_answer              // The link is down, or a call timed out.
-  | canceled               // The calling task was canceled.
-  | rejected               // The bridge rejected a command.
-  | unexpected_mode(Mode)  // The bridge reported a mode that the driver hadn't put it in.
+  | no_answer                 // The link is down, or a call timed out.
+  | canceled                  // The calling task was canceled.
+  | rejected                  // The bridge rejected a command.
+  | unexpected_mode(Mode)     // The bridge reported a mode that the driver hadn't put it in.
+  | wrong_address             // The bridge wasn't holding the address that it had been sent.
+  | wrong_checksum(Mismatch)  // Pixels were damaged on their way.
+
+pub data Mismatch { expected: u32, reported: u32 }
+
+// A frame was refused, with nothing sent, because it was made for a panel of another size.
+pub data WrongResolution { expected: Resolution, given: Resolution }
 
 Problem is Shown {
   fn text(self) -> Text {
@@ -14,6 +21,12 @@ Problem is Shown {
       :canceled => "the call was canceled"
       :rejected => "the bridge rejected a command"
       :unexpected_mode(mode) => "the bridge was unexpectedly {mode.name}"
+      :wrong_address => "the bridge lost or changed the page address"
+      :wrong_checksum(sums) => "the checksum was {sums.reported.hex(8)}, not {sums.expected.hex(8)}"
     }
   }
+}
+
+WrongResolution is Shown {
+  fn text(self) -> Text { "a {@given} picture doesn't match a {@expected} panel" }
 }

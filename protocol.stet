@@ -23,9 +23,11 @@ fn confirm(mode: Mode) -> Status fails Problem {
 }
 
 // Every command goes through here. The bridge can fall asleep by itself, so its mode is read each
-// time and never remembered.
-fn send(command: Command) fails Problem {
-  _ = confirm(required_mode(command))
+// time and never remembered. A write also says which address the bridge has to be holding, since
+// the checksum wouldn't show that good bytes had gone to the wrong place.
+fn send(command: Command, at: Address? = none) fails Problem {
+  status = confirm(required_mode(command))
+  if command is :write(_) and status.address != at { fail :wrong_address }
   match Bridge.send(command) {
     :accepted => {}
     :rejected => fail :rejected
@@ -44,4 +46,17 @@ fn power_down() fails Problem {
   if from == :on { send(:display_off) }
   if from != :asleep { send(:sleep) }
   _ = confirm(:asleep)
+}
+
+// Sends the writes to a bridge that's on, and checks that they arrived intact.
+fn transfer(writes: [PageWrite]) fails Problem {
+  send(:clear_checksum)
+  for write in writes {
+    send(:set_page(write.address))
+    send(:write(write.bytes), at: write.address)
+  }
+
+  expected = pages.checksum_of(writes)
+  reported = confirm(:on).checksum
+  if reported != expected { fail :wrong_checksum(Mismatch { expected, reported }) }
 }

@@ -1,4 +1,5 @@
-import displaybridge { Bridge, Command, Resolution }
+import displaybridge { Bridge, Command, Frame, Resolution }
+import random
 
 // Three pages, of which the last is only half visible.
 pub const meter = Resolution { width: 6, height: 20 }
@@ -12,4 +13,14 @@ pub fn expect_wake_before_display_on() {
   expect before Bridge.send(command) {
     command != :display_on or Bridge.send(:wake) returned :accepted
   }
+}
+
+// A frame of random pixels, which is the same for the same seed.
+pub fn speckled(seed: u8, resolution: Resolution = meter) -> Frame {
+  var frame = Frame.new(resolution), generator = random.new(seed)
+  for y in 0..resolution.height {
+    for x in 0..resolution.width { frame.set(x, y, generator.below(2) == 1) }
+  }
+
+  frame
 }

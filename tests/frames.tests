@@ -1,0 +1,55 @@
+import displaybridge { Address, Bridge, Frame, Panel, Resolution, SimulatedBridge, WrongResolution }
+import ./helpers { commands_sent, meter, speckled }
+
+with Bridge = SimulatedBridge.new(meter)
+
+test "a frame is sent page by page" {
+  var panel = Panel.new(meter), frame = Frame.new(meter)
+  frame.set(0, 0)
+  frame.set(5, 19)
+  panel.show(frame)
+  expect commands_sent() == [
+    :wake,
+    :display_on,
+    :clear_checksum,
+    :set_page(Address { page: 0, column: 0, rows: 0xff }),
+    :write([1, 0, 0, 0, 0, 0]),
+    :set_page(Address { page: 1, column: 0, rows: 0xff }),
+    :write([0, 0, 0, 0, 0, 0]),
+    :set_page(Address { page: 2, column: 0, rows: 0x0f }),
+    :write([0, 0, 0, 0, 0, 8]),
+  ]
+}
+
+type Side = Int where 1 <= it <= 40
+
+test "a frame of any size is shown, and the checksums agree" (width: Side, height: Side, seed: u8) {
+  resolution = Resolution { width, height }
+  with Bridge = SimulatedBridge.new(resolution) {
+    var panel = Panel.new(resolution)
+    for frame in [speckled(seed, resolution), speckled(~seed, resolution)] {
+      panel.show(frame)
+      expect Bridge.screen() == frame
+      expect panel.status().checksum == frame.checksum()
+    }
+
+    expect Bridge.rejected.is_empty()
+  }
+}
+
+test "the picture comes back after sleep" {
+  var panel = Panel.new(meter)
+  panel.show(speckled(1))
+  panel.sleep()
+  expect Bridge.screen() == Frame.new(meter)
+  panel.switch_on()
+  expect Bridge.screen() == speckled(1)
+}
+
+test "a frame of another size is refused, and nothing is sent" {
+  var panel = Panel.new(meter)
+  given = each(Resolution { ..meter, width: 7 }, Resolution { ..meter, height: 19 })
+  expect panel.show(speckled(1, given)) fails WrongResolution { expected: meter, given }
+  expect Bridge.send never called
+  expect panel.picture == Frame.new(meter)
+}
