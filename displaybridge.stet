@@ -2,7 +2,7 @@
 
 pub module
 
-part bridge, failures, protocol
+part bridge, failures, protocol, update
 
 import ./frame
 import ./geometry
@@ -20,22 +20,22 @@ pub type Resolution = geometry.Resolution
 pub unique type Panel {
   // What the panel should be showing. It's kept because the bridge forgets it in its sleep.
   pub readonly picture: Frame,
+
+  // Whether the last drawing was confirmed. Until one is, the bridge could be holding anything.
+  is_confirmed: Bool = false,
 }
 
 // Starts with a dark picture. It sends nothing, so it can't fail.
 pub fn Panel.new(resolution: Resolution) -> Panel { Panel { picture: Frame.new(resolution) } }
 
-// Brings the bridge up from whichever mode it's in, and draws the picture.
-pub fn Panel.switch_on(edit self) fails Problem uses Bridge { @draw() }
+// Brings the bridge up from whichever mode it's in, and restores the picture if it was lost.
+pub fn Panel.switch_on(edit self) fails Problem uses Bridge { @draw([]) }
 
 // Draws a whole frame, and brings the bridge up first if it isn't on.
 pub fn Panel.show(edit self, frame: Frame) fails Problem | WrongResolution uses Bridge {
-  if frame.resolution != @picture.resolution {
-    fail WrongResolution { expected: @picture.resolution, given: frame.resolution }
-  }
-
+  check_resolution(@picture.resolution, given: frame.resolution)
   @picture = frame
-  @draw()
+  @draw(@picture.all_page_writes())
 }
 
 // Switches the display off and puts the bridge to sleep.
@@ -44,7 +44,21 @@ pub fn Panel.sleep(edit self) fails Problem uses Bridge { power_down() }
 // Reads back the bridge's mode and checksum.
 pub fn Panel.status(edit self) -> Status fails Problem uses Bridge { read_status() }
 
-fn Panel.draw(edit self) fails Problem {
-  power_up(read_status().mode)
-  transfer(@picture.page_writes(@picture.resolution.whole()))
+// Makes the panel show the picture, which `changes` have already been applied to. They're all that
+// is sent, unless the bridge may have lost the rest.
+fn Panel.draw(edit self, changes: [PageWrite]) fails Problem {
+  was_confirmed = replace(edit @is_confirmed, false)
+  mode = read_status().mode
+  power_up(mode)
+  if was_confirmed and mode == :on {
+    transfer(changes)
+  } else {
+    transfer(@picture.all_page_writes())
+  }
+
+  @is_confirmed = true
+}
+
+fn check_resolution(expected: Resolution, given: Resolution) fails WrongResolution {
+  if given != expected { fail WrongResolution { expected, given } }
 }

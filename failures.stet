@@ -11,7 +11,7 @@ pub type Problem =
 
 pub data Mismatch { expected: u32, reported: u32 }
 
-// A frame was refused, with nothing sent, because it was made for a panel of another size.
+// A frame or an update was refused, with nothing sent, because it's for a panel of another size.
 pub data WrongResolution { expected: Resolution, given: Resolution }
 
 Problem is Shown {

@@ -50,6 +50,8 @@ internal fn Frame.page_writes(self, region: Region) -> List<PageWrite> {
   writes
 }
 
+internal fn Frame.all_page_writes(self) -> List<PageWrite> { @page_writes(@resolution.whole()) }
+
 // The part of a region that lies in one page.
 fn Frame.page_write(self, region: Region, page: Size) -> PageWrite {
   require @resolution.has_region(region), page < @resolution.page_count()
@@ -74,7 +76,7 @@ internal fn Frame.apply(edit self, write: PageWrite) {
 }
 
 // The checksum that the bridge reports once it has received this whole frame intact.
-pub fn Frame.checksum(self) -> u32 { checksum_of(@page_writes(@resolution.whole())) }
+pub fn Frame.checksum(self) -> u32 { checksum_of(@all_page_writes()) }
 
 // One line for each row, with # for a lit pixel and . for a dark one.
 Frame is Shown {

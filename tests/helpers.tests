@@ -1,4 +1,4 @@
-import displaybridge { Bridge, Command, Frame, Resolution }
+import displaybridge { Bridge, Command, Frame, Panel, Region, Resolution }
 import random
 
 // Three pages, of which the last is only half visible.
@@ -23,4 +23,21 @@ pub fn speckled(seed: u8, resolution: Resolution = meter) -> Frame {
   }
 
   frame
+}
+
+// The picture with one region taken from another frame, a pixel at a time.
+pub fn patched(picture: Frame, source: Frame, region: Region) -> Frame {
+  var result = copy picture
+  for y in region.y..region.y + region.height {
+    for x in region.x..region.x + region.width { result.set(x, y, source.is_lit(x, y)) }
+  }
+
+  result
+}
+
+// A panel that's on, and showing `speckled(0)`.
+pub fn running_panel() -> Panel {
+  var panel = Panel.new(meter)
+  panel.show(speckled(0))
+  panel
 }

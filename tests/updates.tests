@@ -1,0 +1,93 @@
+import displaybridge { Address, Bridge, Frame, OutsidePanel, Panel, Region, Resolution }
+import displaybridge { SimulatedBridge, WrongResolution }
+import ./helpers { commands_sent, meter, patched, running_panel, speckled }
+
+with Bridge = SimulatedBridge.new(meter)
+
+const digit = Region { x: 1, y: 5, width: 2, height: 6 }
+const overlapping = Region { x: 2, y: 9, width: 4, height: 11 }
+
+test "only the dirty region is sent" {
+  var panel = running_panel(), frame = Frame.new(meter)
+  frame.fill(meter.whole())
+  earlier = Bridge.send.calls.size
+  panel.show_region(frame, digit)
+  expect commands_sent(earlier) == [
+    :clear_checksum,
+    :set_page(Address { page: 0, column: 1, rows: 0xe0 }),
+    :write([0xe0, 0xe0]),
+    :set_page(Address { page: 1, column: 1, rows: 0x07 }),
+    :write([0x07, 0x07]),
+  ]
+
+  expect Bridge.screen() == patched(speckled(0), frame, digit)
+}
+
+test "an update is drawn when it's committed, with later regions on top" {
+  var panel = running_panel()
+  var update = panel.begin_update()
+  add_or_panic(edit update, speckled(1), digit)
+  add_or_panic(edit update, speckled(2), overlapping)
+  before = Bridge.screen()
+  panel.commit(take update)
+  expect before == speckled(0)
+  expect Bridge.screen() == patched(patched(before, speckled(1), digit), speckled(2), overlapping)
+  expect panel.picture == Bridge.screen()
+}
+
+test "a canceled update changes nothing" {
+  var panel = running_panel()
+  earlier = Bridge.send.calls.size
+  var update = panel.begin_update()
+  add_or_panic(edit update, speckled(1), digit)
+  update.cancel()
+  expect commands_sent(earlier).is_empty() and panel.picture == speckled(0)
+}
+
+test "two open updates don't undo each other" {
+  var panel = running_panel()
+  var first = panel.begin_update()
+  add_or_panic(edit first, speckled(1), digit)
+  panel.show_region(speckled(2), overlapping) catch e { panic("{e}") }
+  panel.commit(take first)
+  expect Bridge.screen()
+    == patched(patched(speckled(0), speckled(2), overlapping), speckled(1), digit)
+}
+
+test "a region on a bridge that has slept brings back the whole picture" {
+  var panel = running_panel()
+  if each(true, false) { panel.sleep() } else { Bridge.fall_asleep() }
+  panel.show_region(speckled(1), digit)
+  expect Bridge.screen() == patched(speckled(0), speckled(1), digit)
+  expect Bridge.rejected.is_empty()
+}
+
+test "a restarted host doesn't leave the old picture around its region" {
+  _ = running_panel()
+  var panel = Panel.new(meter)
+  panel.show_region(speckled(1), digit)
+  expect Bridge.screen() == patched(Frame.new(meter), speckled(1), digit)
+}
+
+test "what doesn't fit is refused, and nothing is sent" {
+  var panel = Panel.new(meter)
+  region = each(Region { ..digit, x: -1 }, Region { ..digit, x: 5 }, Region { ..digit, y: 15 })
+  expect panel.show_region(speckled(1), region) fails OutsidePanel { region, resolution: meter }
+
+  given = Resolution { width: 8, height: 32 }
+  expect panel.show_region(speckled(1, given), digit) fails WrongResolution {
+    expected: meter,
+    given,
+  }
+
+  expect panel.commit(Panel.new(given).begin_update()) fails WrongResolution {
+    expected: meter,
+    given,
+  }
+
+  expect Bridge.send never called
+}
+
+fn add_or_panic(edit update: displaybridge.Update, frame: Frame, region: Region) {
+  update.add(frame, region) catch e { panic("{e}") }
+}
