@@ -12,8 +12,19 @@ pub shared type SimulatedBridge {
   pub readonly address: Address? = none,
   pub readonly checksum: u32 = 0,
   pub readonly rejected: List<Command> = [],  // Every command that it has rejected, in order.
-  pixels: List<Bool>,                         // Row by row.
+  pub is_connected: Bool = true,  // While this is false, every call returns `:link_down`.
+  pixels: List<Bool>,  // Row by row.
+
+  // Each planned fault is due when one of these counts reaches its number.
+  commands_received: Int = 0,
+  bytes_received: Int = 0,
+  sleeps_after: Set<Int> = Set(),
+  sleeps_during: Set<Int> = Set(),
+  flips_by_byte: Map<Int, u8> = Map(),
 }
+
+// Counts from now, so 1 is the next.
+pub type Nth = Size where it >= 1
 
 pub fn SimulatedBridge.new(resolution: Resolution) -> SimulatedBridge {
   SimulatedBridge { resolution, pixels: List.filled(resolution.width * resolution.height, false) }
@@ -30,18 +41,43 @@ pub fn SimulatedBridge.screen(self) -> Frame {
   screen
 }
 
+// Flips these bits in the nth byte of pixels that's written. The damaged byte goes on the screen
+// and into the checksum. Like the other faults, it happens once, and several can be planned.
+pub fn SimulatedBridge.corrupt_byte(edit self, nth: Nth = 1, flips: u8 = 0xff) {
+  @flips_by_byte[@bytes_received + nth] = flips
+}
+
+// Puts the bridge to sleep now, as a dip in its power would.
+pub fn SimulatedBridge.fall_asleep(edit self) {
+  @mode = :asleep
+  @address = none
+  @checksum = 0
+  for edit pixel in @pixels { pixel = false }
+}
+
+// Falls asleep once it has handled the nth command, so that the next status says so.
+pub fn SimulatedBridge.fall_asleep_after_command(edit self, nth: Nth) {
+  @sleeps_after.add(@commands_received + nth)
+}
+
+// Falls asleep just as the nth command arrives, too late for a status to give any warning.
+pub fn SimulatedBridge.fall_asleep_during_command(edit self, nth: Nth) {
+  @sleeps_during.add(@commands_received + nth)
+}
+
 pub SimulatedBridge is Bridge {
   fn send(edit self, command: Command) -> Bridge.send {
-    if not @accepts(command) {
-      @rejected.push(command)
-      return :rejected
-    }
-
-    @obey(command)
-    :accepted
+    if not @is_connected { return :link_down }
+    @commands_received += 1
+    if @sleeps_during.has(@commands_received) { @fall_asleep() }
+    is_accepted = @accepts(command)
+    if is_accepted { @obey(command) } else { @rejected.push(command) }
+    if @sleeps_after.has(@commands_received) { @fall_asleep() }
+    if is_accepted { :accepted } else { :rejected }
   }
 
   fn status(self) -> Bridge.status {
+    if not @is_connected { return :link_down }
     :ok(Status { mode: @mode, address: @address, checksum: @checksum })
   }
 }
@@ -76,15 +112,9 @@ fn SimulatedBridge.obey(edit self, command: Command) {
   }
 }
 
-// Puts the bridge to sleep now, as a dip in its power would.
-pub fn SimulatedBridge.fall_asleep(edit self) {
-  @mode = :asleep
-  @address = none
-  @checksum = 0
-  for edit pixel in @pixels { pixel = false }
-}
-
-fn SimulatedBridge.store(edit self, address: Address, offset: Int, byte: u8) {
+fn SimulatedBridge.store(edit self, address: Address, offset: Int, sent: u8) {
+  @bytes_received += 1
+  byte = sent ^ (@flips_by_byte.get(@bytes_received) else 0)
   @checksum = add_to_crc32(@checksum, byte)
   for row in 0..8 {
     y = address.page * 8 + row

@@ -1,4 +1,5 @@
 // The simulated bridge by itself, with no driver.
+import crc
 import displaybridge { Address, Bridge, Command, Mode, Resolution, SimulatedBridge, Status }
 
 with Bridge = SimulatedBridge.new(Resolution { width: 3, height: 10 })
@@ -80,4 +81,33 @@ test "switching the display off hides the pixels, and sleep forgets them" {
   expect Bridge.screen().is_lit(0, 0)
   send_all([:display_off, :sleep, :wake, :display_on])
   expect not Bridge.screen().is_lit(0, 0) and Bridge.checksum == 0
+}
+
+test "a corrupted byte reaches the screen and the checksum, once" {
+  bring_to(:on)
+  send_all([:set_page(top_left), :write([0])])
+  Bridge.corrupt_byte(2, flips: 0x01)
+  send_all([:clear_checksum, :set_page(top_left), :write([0, 0, 0])])
+  expect Bridge.screen().is_lit(1, 0) and Bridge.checksum == crc.crc32(0, [0, 1, 0])
+  send_all([:set_page(top_left), :write([0, 0, 0])])
+  expect not Bridge.screen().is_lit(1, 0)
+}
+
+test "it can fall asleep after a command" {
+  Bridge.fall_asleep_after_command(2)
+  send_all([:wake, :display_on])
+  expect Bridge.mode == :asleep
+}
+
+test "it can fall asleep as a command arrives, and then rejects it" {
+  Bridge.fall_asleep_during_command(2)
+  send_all([:wake])
+  expect Bridge.mode == :awake
+  expect Bridge.send(:display_on) == :rejected and Bridge.mode == :asleep
+}
+
+test "nothing gets through while it's disconnected" {
+  Bridge.is_connected = false
+  expect Bridge.send(:wake) == :link_down and Bridge.status() == :link_down
+  expect Bridge.mode == :asleep
 }
