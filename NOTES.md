@@ -12,3 +12,8 @@
 4. Updating a region changes every pixel in it, and no other.
 5. If no byte was corrupted, the driver's checksum for a frame is the one that the bridge reports. A picture that arrived damaged is never reported as shown.
 6. After any error, the panel is left in a known mode.
+
+## Other rules
+- Every drawing clears the checksum first, so `status` gives that of the last drawing. After a region it's the region's, and after a `switch_on` that had nothing to restore it's 0.
+- An empty region is allowed, and writes nothing.
+- A call that's canceled isn't retried. A `status` that fails is an error like any other, so it too tries to put the panel to sleep.

@@ -2,7 +2,7 @@
 
 pub module
 
-part bridge, failures, protocol, update
+part bridge, failures, protocol, recovery, update
 
 import ./frame
 import ./geometry
@@ -23,30 +23,40 @@ pub unique type Panel {
 
   // Whether the last drawing was confirmed. Until one is, the bridge could be holding anything.
   is_confirmed: Bool = false,
+  attempts: Attempts,
 }
 
 // Starts with a dark picture. It sends nothing, so it can't fail.
-pub fn Panel.new(resolution: Resolution) -> Panel { Panel { picture: Frame.new(resolution) } }
+pub fn Panel.new(resolution: Resolution, attempts: Attempts = 3) -> Panel {
+  Panel { picture: Frame.new(resolution), attempts }
+}
 
 // Brings the bridge up from whichever mode it's in, and restores the picture if it was lost.
-pub fn Panel.switch_on(edit self) fails Problem uses Bridge { @draw([]) }
+pub fn Panel.switch_on(edit self) fails Failure uses Bridge { @draw([]) }
 
 // Draws a whole frame, and brings the bridge up first if it isn't on.
-pub fn Panel.show(edit self, frame: Frame) fails Problem | WrongResolution uses Bridge {
+pub fn Panel.show(edit self, frame: Frame) fails Failure | WrongResolution uses Bridge {
   check_resolution(@picture.resolution, given: frame.resolution)
   @picture = frame
   @draw(@picture.all_page_writes())
 }
 
 // Switches the display off and puts the bridge to sleep.
-pub fn Panel.sleep(edit self) fails Problem uses Bridge { power_down() }
+pub fn Panel.sleep(edit self) fails Failure uses Bridge { with_recovery(@attempts, power_down) }
 
 // Reads back the bridge's mode and checksum.
-pub fn Panel.status(edit self) -> Status fails Problem uses Bridge { read_status() }
+pub fn Panel.status(edit self) -> Status fails Failure uses Bridge {
+  with_recovery(@attempts, read_status)
+}
 
 // Makes the panel show the picture, which `changes` have already been applied to. They're all that
 // is sent, unless the bridge may have lost the rest.
-fn Panel.draw(edit self, changes: [PageWrite]) fails Problem {
+fn Panel.draw(edit self, changes: [PageWrite]) fails Failure {
+  attempts = @attempts
+  with_recovery(attempts, () => @draw_once(changes))
+}
+
+fn Panel.draw_once(edit self, changes: [PageWrite]) fails Problem {
   was_confirmed = replace(edit @is_confirmed, false)
   mode = read_status().mode
   power_up(mode)

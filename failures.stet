@@ -1,6 +1,15 @@
 // What can go wrong between the driver and the bridge.
 part of displaybridge
 
+// A call gave up, and then tried to put the bridge to sleep.
+pub data Failure {
+  problem: Problem,  // What stopped its last attempt.
+
+  // The mode that the bridge reported after its last command. That's `:asleep`, unless it wouldn't
+  // go to sleep. It's none if the bridge no longer answers.
+  mode: Mode?,
+}
+
 pub type Problem =
   | no_answer                 // The link is down, or a call timed out.
   | canceled                  // The calling task was canceled.
@@ -13,6 +22,13 @@ pub data Mismatch { expected: u32, reported: u32 }
 
 // A frame or an update was refused, with nothing sent, because it's for a panel of another size.
 pub data WrongResolution { expected: Resolution, given: Resolution }
+
+Failure is Shown {
+  fn text(self) -> Text {
+    mode = @mode else return "{@problem}, and the panel's mode is unknown"
+    "{@problem}, and the panel is now {mode.name}"
+  }
+}
 
 Problem is Shown {
   fn text(self) -> Text {

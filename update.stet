@@ -18,7 +18,7 @@ pub fn Update.add(edit self, frame: Frame, region: Region) fails OutsidePanel | 
 pub fn Update.cancel(take self) { Update { .. } = take self }
 
 // Draws the update's regions, and brings the bridge up first if it isn't on.
-pub fn Panel.commit(edit self, take update: Update) fails Problem | WrongResolution uses Bridge {
+pub fn Panel.commit(edit self, take update: Update) fails Failure | WrongResolution uses Bridge {
   Update { resolution, writes } = take update
   check_resolution(@picture.resolution, given: resolution)
   for write in writes { @picture.apply(write) }
@@ -27,7 +27,7 @@ pub fn Panel.commit(edit self, take update: Update) fails Problem | WrongResolut
 
 // Draws one region of a frame, as an update of its own.
 pub fn Panel.show_region(edit self, frame: Frame, region: Region)
-    fails Problem | OutsidePanel | WrongResolution uses Bridge {
+    fails Failure | OutsidePanel | WrongResolution uses Bridge {
   var update = @begin_update()
   update.add(frame, region) catch refusal {
     update.cancel()

@@ -1,4 +1,4 @@
-import displaybridge { Bridge, Command, Frame, Panel, Region, Resolution }
+import displaybridge { Attempts, Bridge, Command, Frame, Panel, Region, Resolution }
 import random
 
 // Three pages, of which the last is only half visible.
@@ -36,8 +36,8 @@ pub fn patched(picture: Frame, source: Frame, region: Region) -> Frame {
 }
 
 // A panel that's on, and showing `speckled(0)`.
-pub fn running_panel() -> Panel {
-  var panel = Panel.new(meter)
+pub fn running_panel(attempts: Attempts = 3) -> Panel {
+  var panel = Panel.new(meter, attempts)
   panel.show(speckled(0))
   panel
 }

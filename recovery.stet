@@ -1,0 +1,34 @@
+// What the driver does when a sequence of commands goes wrong.
+part of displaybridge
+
+// How many times a call tries its work before it gives up.
+pub type Attempts = Size where it >= 1
+
+// Runs the work until it succeeds or the attempts run out. Every call that reaches the bridge goes
+// through here, so that none can fail and leave a half-drawn picture showing.
+fn with_recovery<R>(attempts: Attempts, work: fn() -> R fails Problem) -> R fails Failure {
+  retry(attempts, work) catch problem {
+    fail Failure { problem, mode: as_cleanup(() => shut_down(attempts)) }
+  }
+}
+
+// Tries to put the bridge to sleep, and returns the mode that it reports afterward, if it answers.
+fn shut_down(attempts: Attempts) -> Mode? {
+  retry(attempts, power_down) catch _ {
+    status = retry(attempts, read_status) catch _ { return none }
+    return status.mode
+  }
+
+  :asleep
+}
+
+fn retry<R>(attempts: Attempts, work: fn() -> R fails Problem) -> R fails Problem {
+  for _ in 1..attempts {
+    return work() catch problem {
+      if problem is :canceled { fail problem }
+      continue
+    }
+  }
+
+  work()
+}

@@ -1,0 +1,131 @@
+import displaybridge { Address, Bridge, Command, Failure, Frame, Panel, Region, SimulatedBridge }
+import tasks
+import ./helpers { expect_wake_before_display_on, meter, patched, running_panel, speckled }
+
+with Bridge = SimulatedBridge.new(meter)
+
+const digit = Region { x: 1, y: 5, width: 2, height: 6 }
+
+// A first frame takes 9 commands and 18 bytes of pixels.
+const commands_in_first_frame = 9
+const bytes_in_frame = 18
+
+test "a corrupted byte is noticed and drawn again" {
+  Bridge.corrupt_byte(each(1..=bytes_in_frame), flips: each(0x01, 0x80, 0xff))
+  _ = running_panel()
+  expect Bridge.screen() == speckled(0) and Bridge.checksum == speckled(0).checksum()
+  expect Bridge.send(:clear_checksum).calls.size == 2
+}
+
+test "a bridge that falls asleep between commands is sent nothing that it would reject" {
+  Bridge.fall_asleep_after_command(each(1..=commands_in_first_frame))
+  _ = running_panel()
+  expect Bridge.screen() == speckled(0) and Bridge.rejected.is_empty()
+  expect_wake_before_display_on()
+}
+
+test "a bridge that falls asleep as a command arrives rejects just that one" {
+  Bridge.fall_asleep_during_command(each(2..=commands_in_first_frame))
+  _ = running_panel()
+  expect Bridge.screen() == speckled(0) and Bridge.rejected.size == 1
+  expect_wake_before_display_on()
+}
+
+test "sleep in the middle of a region doesn't lose the rest of the picture" {
+  var panel = running_panel()
+  Bridge.fall_asleep_after_command(each(1..=5))
+  panel.show_region(speckled(1), digit)
+  expect Bridge.screen() == patched(speckled(0), speckled(1), digit)
+}
+
+test "when the attempts run out the panel is left asleep, and the next call draws what was missed" {
+  var panel = running_panel(attempts: 2)
+  Bridge.corrupt_byte(1)
+  Bridge.corrupt_byte(5)  // The region has 4 bytes, so this is in the second attempt.
+  expect panel.show_region(speckled(1), digit) fails Failure {
+    problem: :wrong_checksum(_),
+    mode: some(:asleep),
+  }
+
+  expect Bridge.mode == :asleep
+
+  panel.switch_on()
+  expect Bridge.screen() == patched(speckled(0), speckled(1), digit)
+}
+
+test "a dead link is reported as an unknown mode, and the picture catches up afterward" {
+  var panel = running_panel()
+  Bridge.is_connected = false
+  expect panel.show(speckled(1)) fails Failure { problem: :no_answer, mode: none }
+  expect panel.status() fails Failure { problem: :no_answer, mode: none }
+  expect panel.sleep() fails Failure { problem: :no_answer, mode: none }
+
+  Bridge.is_connected = true
+  panel.show_region(speckled(2), digit)
+  expect Bridge.screen() == patched(speckled(1), speckled(2), digit)
+}
+
+test "a bridge that won't obey is reported in the mode that it's in" {
+  var panel = running_panel(attempts: 1)
+  Bridge.send.answer_next(:rejected)  // The drawing's first command.
+  Bridge.send.answer_next(:rejected)  // Switching the display off.
+  expect panel.show(speckled(1)) fails Failure { problem: :rejected, mode: some(:on) }
+}
+
+// A link that turns every address into the top left corner's.
+type GarbledAddresses {}
+
+GarbledAddresses is Bridge {
+  forward status
+
+  fn send(self, command: Command) -> Bridge.send {
+    :set_page(_) = command else return Bridge.send(command)
+    Bridge.send(:set_page(Address { page: 0, column: 0, rows: 0xff }))
+  }
+}
+
+test "pixels aren't written to an address that was damaged on its way" {
+  var panel = running_panel()
+  earlier = Bridge.send.calls.size
+  with Bridge = (GarbledAddresses {}) {
+    expect panel.show_region(speckled(1), digit) fails Failure {
+      problem: :wrong_address,
+      mode: some(:asleep),
+    }
+  }
+
+  // The retries draw the whole picture, whose first page does belong in that corner.
+  expect Bridge.send.calls[earlier..].all(call => call.args.command is not :write([_, _]))
+}
+
+// A link that takes 10 ms for each command.
+type SlowLink {}
+
+SlowLink is Bridge {
+  forward status
+
+  fn send(self, command: Command) -> Bridge.send {
+    if tasks.sleep(10ms) is not :woke { return :canceled }
+    Bridge.send(command)
+  }
+}
+
+test "a call that's canceled partway still puts the panel to sleep" {
+  var panel = running_panel()
+  deadline = 5ms + 10ms * each(0..7)
+  with Bridge = (SlowLink {}) {
+    expect tasks.limit_waits(deadline, () => panel.show(speckled(1))) fails Failure {
+      problem: :canceled,
+      mode: some(:asleep),
+    }
+  }
+
+  expect Bridge.mode == :asleep and Bridge.rejected.is_empty()
+}
+
+test "a failure says what happened and where the panel was left" {
+  expect "{Failure { problem: :unexpected_mode(:awake), mode: :asleep }}"
+    == "the bridge was unexpectedly awake, and the panel is now asleep"
+  expect "{Failure { problem: :no_answer, mode: none }}"
+    == "the bridge didn't answer, and the panel's mode is unknown"
+}
