@@ -2,6 +2,7 @@
 //
 // It has its own rules for modes, its own pixels and its own CRC, and shares none of the driver's,
 // so that one mistake can't be in both.
+import sim
 
 // A test that says `with displaybridge` gets a bridge with a 128x64 panel.
 with Bridge = replaceable(SimulatedBridge.new(Resolution { width: 128, height: 64 }))
@@ -67,7 +68,7 @@ pub fn SimulatedBridge.fall_asleep_during_command(edit self, nth: Nth) {
 
 pub SimulatedBridge is Bridge {
   fn send(edit self, command: Command) -> Bridge.send {
-    if not @is_connected { return :link_down }
+    if @is_link_down() { return :link_down }
     @commands_received += 1
     if @sleeps_during.has(@commands_received) { @fall_asleep() }
     is_accepted = @accepts(command)
@@ -77,10 +78,13 @@ pub SimulatedBridge is Bridge {
   }
 
   fn status(self) -> Bridge.status {
-    if not @is_connected { return :link_down }
+    if @is_link_down() { return :link_down }
     :ok(Status { mode: @mode, address: @address, checksum: @checksum })
   }
 }
+
+// Inside `simulate`, the link also drops out for single calls.
+fn SimulatedBridge.is_link_down(self) -> Bool { not @is_connected or sim.should_fail("link") }
 
 fn SimulatedBridge.accepts(self, command: Command) -> Bool {
   match command {

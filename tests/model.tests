@@ -1,0 +1,108 @@
+// Long mixes of calls and faults, checked against a frame that's drawn a pixel at a time.
+import displaybridge { Bridge, Failure, Frame, Panel, Region, SimulatedBridge }
+import ./helpers { expect_wake_before_display_on, meter, patched, speckled }
+
+with Bridge = SimulatedBridge.new(meter)
+
+type Column = Int where 0 <= it <= 6
+type Row = Int where 0 <= it <= 20
+type Soon = Int where 1 <= it <= 20
+type Corners { left: Column, right: Column, top: Row, bottom: Row }
+
+type Call = switch_on | sleep | show(u8) | show_region(u8, Corners)
+type Fault = corrupt(Soon) | sleep_now | sleep_after(Soon) | sleep_during(Soon) | disconnect
+type Step { faults: List<Fault>, call: Call }
+type Steps = List<Step> where it.size <= 12
+
+fn region_of(corners: Corners) -> Region {
+  Corners { left, right, top, bottom } = corners
+  Region {
+    x: min(left, right),
+    y: min(top, bottom),
+    width: (right - left).abs(),
+    height: (bottom - top).abs(),
+  }
+}
+
+fn inject(fault: Fault) {
+  match fault {
+    :corrupt(nth) => Bridge.corrupt_byte(nth)
+    :sleep_now => Bridge.fall_asleep()
+    :sleep_after(nth) => Bridge.fall_asleep_after_command(nth)
+    :sleep_during(nth) => Bridge.fall_asleep_during_command(nth)
+    :disconnect => Bridge.is_connected = false
+  }
+}
+
+// Makes the call on both the panel and the model, and returns its failure if it has one.
+fn perform(call: Call, edit panel: Panel, edit model: Frame) -> Failure? {
+  {
+    match call {
+      :switch_on => panel.switch_on()
+      :sleep => panel.sleep()
+      :show(seed) => {
+        model = speckled(seed)
+        panel.show(speckled(seed))
+      }
+      :show_region(seed, corners) => {
+        model = patched(model, speckled(seed), region_of(corners))
+        panel.show_region(speckled(seed), region_of(corners))
+      }
+    }
+  } catch Failure(failure) {
+    return failure
+  }
+
+  none
+}
+
+fn expect_done(call: Call, model: Frame) {
+  if call is :sleep {
+    expect Bridge.mode == :asleep
+  } else {
+    expect Bridge.mode == :on and Bridge.screen() == model
+  }
+}
+
+test "whatever the bridge does, a call does its job or leaves a known mode" (steps: Steps) {
+  var panel = Panel.new(meter, attempts: 2), model = Frame.new(meter)
+  var faults = List<Fault>()
+  for step in steps {
+    Bridge.is_connected = true
+    for fault in step.faults { inject(fault) }
+    faults.extend(step.faults)
+
+    if perform(step.call, edit panel, edit model) is some(failure) {
+      expect failure.mode == if Bridge.is_connected { some(:asleep) } else { none }
+
+      // It takes a fault to spoil each attempt.
+      expect not Bridge.is_connected or faults.size >= 2
+      expect not Bridge.is_connected or Bridge.mode == :asleep
+    } else {
+      expect_done(step.call, model)
+    }
+  }
+
+  expect Bridge.rejected.size <= faults.count(fault => fault is :sleep_during(_))
+  expect_wake_before_display_on()
+}
+
+test "whatever the link loses or delays, a call does its job or reports the true mode" {
+  var panel = Panel.new(meter, attempts: each(1, 3)), model = Frame.new(meter)
+  corners = Corners { left: 1, right: 3, top: 5, bottom: 11 }
+
+  // The port's contract rules out a late request, since a serial link keeps its order.
+  simulate(except: [:late_request], () => {
+    for call in [Call.show(1), :show_region(2, corners), :sleep, :switch_on] {
+      if perform(call, edit panel, edit model) is some(failure) {
+        expect failure.mode is none or failure.mode == Bridge.mode
+      } else {
+        expect_done(call, model)
+      }
+    }
+  })
+
+  // Once the link is sound again, nothing that was asked for is missing.
+  panel.switch_on()
+  expect Bridge.screen() == model and Bridge.rejected.is_empty()
+}
