@@ -1,6 +1,6 @@
 // A picture in the host's memory, laid out in pages as the bridge keeps it.
 import ./geometry { OutsidePanel, Region, Resolution, rows_per_page }
-import ./pages { Address, PageWrite, checksum_of, has_row, rows_between }
+import ./pages { Address, PageWrite, checksum_of, has_row, overlay, rows_between }
 
 pub type Frame { pub readonly resolution: Resolution, pages: List<List<u8>> }
   claim @pages.size == @resolution.page_count()
@@ -40,6 +40,26 @@ pub fn Frame.fill(edit self, region: Region, is_lit: Bool = true) fails OutsideP
 internal fn Frame.page_writes(self, region: Region) -> List<PageWrite> {
   require @resolution.has_region(region)
 
+  claim every write in result { write.fits(@resolution) and write.bytes.size > 0 }
+
+  // No write touches a pixel outside the region.
+  claim every write in result {
+    every x: Int, y: Int {
+      if write.covers(x, y) { region.has_pixel(x, y) }
+    }
+  }
+
+  // Each pixel of the region is in the write for its page, with the value that it has here.
+  claim every x: Int, y: Int {
+    if region.has_pixel(x, y) {
+      at = y / 8 - region.y / 8
+      at < result.size and result[at].covers(x, y) and result[at].lights(x, y) == @is_lit(x, y)
+    }
+  }
+
+  // No page is written twice.
+  claim every at, write in result { write.address.page == region.y / 8 + at }
+
   var writes = List<PageWrite>()
   if region.width == 0 or region.height == 0 { return writes }
   last_row = region.y + region.height - 1
@@ -56,6 +76,16 @@ internal fn Frame.all_page_writes(self) -> List<PageWrite> { @page_writes(@resol
 fn Frame.page_write(self, region: Region, page: Size) -> PageWrite {
   require @resolution.has_region(region), page < @resolution.page_count()
 
+  claim result.address.page == page and result.address.column == region.x
+  claim result.bytes.size == region.width
+  claim every x: Int, y: Int {
+    result.covers(x, y) == (region.has_pixel(x, y) and y / 8 == page)
+  }
+
+  claim every x: Int, y: Int {
+    if result.covers(x, y) { result.lights(x, y) == @is_lit(x, y) }
+  }
+
   top = region.y - page * rows_per_page
   rows = rows_between(top, top + region.height)
   PageWrite {
@@ -68,11 +98,15 @@ fn Frame.page_write(self, region: Region, page: Size) -> PageWrite {
 internal fn Frame.apply(edit self, write: PageWrite) {
   require write.fits(@resolution)
 
-  Address { page, column, rows } = write.address
-  for at, new_byte in write.bytes {
-    edit byte = @pages[page][column + at]
-    byte = (byte & ~rows) | (new_byte & rows)
+  claim @resolution == old @resolution
+  claim every x: Int, y: Int {
+    if @resolution.has_pixel(x, y) {
+      @is_lit(x, y) == if write.covers(x, y) { write.lights(x, y) } else { (old self).is_lit(x, y) }
+    }
   }
+
+  Address { page, column, rows } = write.address
+  overlay(edit @pages[page][column..column + write.bytes.size], write.bytes, rows)
 }
 
 // The checksum that the bridge reports once it has received this whole frame intact.

@@ -34,8 +34,18 @@ pub fn Resolution.page_count(self) -> Size {
 // The region that covers the whole panel.
 pub fn Resolution.whole(self) -> Region { Region { x: 0, y: 0, width: @width, height: @height } }
 
+pub spec fn Region.has_pixel(self, x: Int, y: Int) -> Bool {
+  @x <= x < @x + @width and @y <= y < @y + @height
+}
+
 pub fn Resolution.has_pixel(self, x: Int, y: Int) -> Bool { 0 <= x < @width and 0 <= y < @height }
 
 pub fn Resolution.has_region(self, region: Region) -> Bool {
+  claim result
+    == (region.x >= 0
+      and region.x + region.width <= @width
+      and region.y >= 0
+      and region.y + region.height <= @height)
+
   0 <= region.x <= @width - region.width and 0 <= region.y <= @height - region.height
 }

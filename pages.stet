@@ -13,6 +13,19 @@ pub fn PageWrite.fits(self, resolution: Resolution) -> Bool {
   @address.page < resolution.page_count() and @address.column + @bytes.size <= resolution.width
 }
 
+// Whether the write changes this pixel.
+pub spec fn PageWrite.covers(self, x: Int, y: Int) -> Bool {
+  y >= 0
+    and y / 8 == @address.page
+    and has_row(@address.rows, y % 8)
+    and @address.column <= x < @address.column + @bytes.size
+}
+
+// Whether the write lights this pixel.
+pub spec fn PageWrite.lights(self, x: Int, y: Int) -> Bool {
+  @covers(x, y) and has_row(@bytes[x - @address.column], y % 8)
+}
+
 // What the bridge's checksum is after these writes, if it was cleared before them.
 pub fn checksum_of(writes: [PageWrite]) -> u32 {
   var checksum: u32 = 0
@@ -27,8 +40,29 @@ pub fn has_row(byte: u8, row: Int) -> Bool {
 }
 
 // The bits for a page's rows from `top` up to `bottom`, either of which may lie outside the page.
-pub fn rows_between(top: Int, bottom: Int) -> u8 { rows_above(bottom) & ~rows_above(top) }
+pub fn rows_between(top: Int, bottom: Int) -> u8 {
+  claim every row in 0..8 { has_row(result, row) == (top <= row < bottom) }
+
+  rows_above(bottom) & ~rows_above(top)
+}
 
 fn rows_above(row: Int) -> u8 {
   if row <= 0 { 0 } else if row >= rows_per_page { 0xff } else { (u8(1) << row) - 1 }
+}
+
+// Copies these rows of each new byte over the column that it lines up with.
+pub fn overlay(edit columns: [u8], new_bytes: [u8], rows: u8) {
+  require columns.size == new_bytes.size
+
+  claim every at, byte in columns { byte == blend((old columns)[at], new_bytes[at], rows) }
+
+  for at, new_byte in new_bytes { columns[at] = blend(columns[at], new_byte, rows) }
+}
+
+fn blend(byte: u8, new_byte: u8, rows: u8) -> u8 {
+  claim every row in 0..8 {
+    has_row(result, row) == has_row(if has_row(rows, row) { new_byte } else { byte }, row)
+  }
+
+  (byte & ~rows) | (new_byte & rows)
 }
