@@ -2,7 +2,10 @@
 
 pub module
 
-part bridge, failures, protocol, recovery, update
+// A panic in the middle of a drawing would skip the recovery.
+must only panic explicitly
+
+part bridge, failures, protocol, recovery, rules, update
 
 import ./frame
 import ./geometry
@@ -25,6 +28,24 @@ pub unique type Panel {
   is_confirmed: Bool = false,
   attempts: Attempts,
 }
+  claim every pub method {
+    before Bridge.send(command) { is_permitted_now(command) }
+  }
+
+  claim every pub method {
+    before Bridge.send(command) { stays_inside(command, (old self).picture.resolution) }
+  }
+
+  // A failure gives the mode that the bridge was left in, unless the bridge didn't answer.
+  claim every pub method {
+    if fails Failure(failure) {
+      match failure.mode {
+        some(mode) => is_left_in(mode) and (mode == :asleep or power_down failed _)
+        none =>
+          is_status_fresh() and Bridge.status called and not last Bridge.status returned :ok(_)
+      }
+    }
+  }
 
 // Starts with a dark picture. It sends nothing, so it can't fail.
 pub fn Panel.new(resolution: Resolution, attempts: Attempts = 3) -> Panel {
@@ -32,17 +53,30 @@ pub fn Panel.new(resolution: Resolution, attempts: Attempts = 3) -> Panel {
 }
 
 // Brings the bridge up from whichever mode it's in, and restores the picture if it was lost.
-pub fn Panel.switch_on(edit self) fails Failure uses Bridge { @draw([]) }
+pub fn Panel.switch_on(edit self) fails Failure uses Bridge {
+  claim if succeeds { is_left_in(:on) }
+
+  @draw([])
+}
 
 // Draws a whole frame, and brings the bridge up first if it isn't on.
 pub fn Panel.show(edit self, frame: Frame) fails Failure | WrongResolution uses Bridge {
+  claim if succeeds { is_left_in(:on) }
+  claim if succeeds {
+    last Bridge.status returned :ok(status) and status.checksum == frame.checksum()
+  }
+
   check_resolution(@picture.resolution, given: frame.resolution)
   @picture = frame
   @draw(@picture.all_page_writes())
 }
 
 // Switches the display off and puts the bridge to sleep.
-pub fn Panel.sleep(edit self) fails Failure uses Bridge { with_recovery(@attempts, power_down) }
+pub fn Panel.sleep(edit self) fails Failure uses Bridge {
+  claim if succeeds { is_left_in(:asleep) }
+
+  with_recovery(@attempts, power_down)
+}
 
 // Reads back the bridge's mode and checksum.
 pub fn Panel.status(edit self) -> Status fails Failure uses Bridge {

@@ -4,6 +4,7 @@ part of displaybridge
 // Dirty regions that are waiting to be drawn together. Nothing is sent until the update is
 // committed, and code that neither commits nor cancels it doesn't compile.
 pub unique type Update { resolution: Resolution, writes: List<PageWrite> } must finish
+  claim every write in @writes { write.fits(@resolution) and write.bytes.size > 0 }
 
 pub fn Panel.begin_update(self) -> Update { Update { resolution: @picture.resolution, writes: [] } }
 
@@ -19,6 +20,8 @@ pub fn Update.cancel(take self) { Update { .. } = take self }
 
 // Draws the update's regions, and brings the bridge up first if it isn't on.
 pub fn Panel.commit(edit self, take update: Update) fails Failure | WrongResolution uses Bridge {
+  claim if succeeds { is_left_in(:on) }
+
   Update { resolution, writes } = take update
   check_resolution(@picture.resolution, given: resolution)
   for write in writes { @picture.apply(write) }
@@ -28,6 +31,8 @@ pub fn Panel.commit(edit self, take update: Update) fails Failure | WrongResolut
 // Draws one region of a frame, as an update of its own.
 pub fn Panel.show_region(edit self, frame: Frame, region: Region)
     fails Failure | OutsidePanel | WrongResolution uses Bridge {
+  claim if succeeds { is_left_in(:on) }
+
   var update = @begin_update()
   update.add(frame, region) catch refusal {
     update.cancel()
