@@ -12,9 +12,8 @@ import ./geometry
 import ./pages { PageWrite }
 
 pub type Address = pages.Address
-pub type Length = geometry.Length
-
 pub type Frame = frame.Frame
+pub type Length = geometry.Length
 pub type OutsidePanel = geometry.OutsidePanel
 pub type Region = geometry.Region
 pub type Resolution = geometry.Resolution
@@ -36,6 +35,8 @@ pub unique type Panel {
     before Bridge.send(command) { stays_inside(command, (old self).picture.resolution) }
   }
 
+  claim every pub method { @picture.resolution == (old self).picture.resolution }
+
   // A failure gives the mode that the bridge was left in, unless the bridge didn't answer.
   claim every pub method {
     if fails Failure(failure) {
@@ -49,6 +50,8 @@ pub unique type Panel {
 
 // Starts with a dark picture. It sends nothing, so it can't fail.
 pub fn Panel.new(resolution: Resolution, attempts: Attempts = 3) -> Panel {
+  claim result.picture.resolution == resolution
+
   Panel { picture: Frame.new(resolution), attempts }
 }
 

@@ -44,5 +44,5 @@ Problem is Shown {
 }
 
 WrongResolution is Shown {
-  fn text(self) -> Text { "a {@given} picture doesn't match a {@expected} panel" }
+  fn text(self) -> Text { "the picture is {@given}, but the panel is {@expected}" }
 }

@@ -1,4 +1,5 @@
 import displaybridge { Address, Bridge, Command, Failure, Frame, Panel, Region, SimulatedBridge }
+import displaybridge { Mismatch, Problem }
 import tasks
 import ./helpers { expect_wake_before_display_on, meter, patched, running_panel, speckled }
 
@@ -128,4 +129,9 @@ test "a failure says what happened and where the panel was left" {
     == "the bridge was unexpectedly awake, and the panel is now asleep"
   expect "{Failure { problem: :no_answer, mode: none }}"
     == "the bridge didn't answer, and the panel's mode is unknown"
+}
+
+test "a wrong checksum is shown beside the right one" {
+  expect "{Problem.wrong_checksum(Mismatch { expected: 0xcbf4_3926, reported: 0x1f })}"
+    == "the checksum was 0000001f, not cbf43926"
 }
