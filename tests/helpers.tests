@@ -41,3 +41,31 @@ pub fn running_panel(attempts: Attempts = 3) -> Panel {
   panel.show(speckled(0))
   panel
 }
+
+// A lost request never reaches the bridge. After a lost reply, the bridge has done what was asked.
+pub type Loss = request | reply
+
+// A link that loses chosen calls. It counts commands and status reads together.
+pub type LossyLink { pub readonly calls: Int = 0, losses: Map<Int, Loss> = Map() }
+
+pub fn LossyLink.new() -> LossyLink { LossyLink {} }
+
+// Counts from now, so 1 is the next call.
+pub fn LossyLink.lose(edit self, nth: Int, loss: Loss) { @losses[@calls + nth] = loss }
+
+fn LossyLink.next_loss(edit self) -> Loss? {
+  @calls += 1
+  @losses.get(@calls)
+}
+
+pub LossyLink is Bridge {
+  fn send(edit self, command: Command) -> Bridge.send {
+    loss = @next_loss() else return Bridge.send(command)
+    if loss == :reply { _ = Bridge.send(command) }
+    :link_down
+  }
+
+  fn status(edit self) -> Bridge.status {
+    if @next_loss() is none { Bridge.status() } else { :link_down }
+  }
+}
