@@ -1,4 +1,4 @@
-import displaybridge { Attempts, Bridge, Command, Frame, Panel, Region, Resolution }
+import displaybridge { Attempts, Bridge, Command, Frame, Panel, Region, Resolution, Update }
 import random
 
 // Three pages, of which the last is only half visible.
@@ -33,6 +33,10 @@ pub fn patched(picture: Frame, source: Frame, region: Region) -> Frame {
   }
 
   result
+}
+
+pub fn add_or_panic(edit update: Update, frame: Frame, region: Region) {
+  update.add(frame, region) catch e { panic("{e}") }
 }
 
 // A panel that's on, and showing `speckled(0)`.

@@ -1,6 +1,7 @@
 // Long mixes of calls and faults, checked against a frame that's drawn a pixel at a time.
-import displaybridge { Bridge, Failure, Frame, Panel, Region, SimulatedBridge }
-import ./helpers { expect_wake_before_display_on, meter, patched, speckled }
+import displaybridge { Bridge, Failure, Frame, Panel, Region, SimulatedBridge, Update }
+import ./helpers { Loss, LossyLink, add_or_panic, expect_wake_before_display_on }
+import ./helpers { meter, patched, speckled }
 
 with Bridge = SimulatedBridge.new(meter)
 
@@ -9,7 +10,19 @@ type Row = Int where 0 <= it <= 20
 type Soon = Int where 1 <= it <= 20
 type Corners { left: Column, right: Column, top: Row, bottom: Row }
 
-type Call = switch_on | sleep | show(u8) | show_region(u8, Corners)
+// A region, and the seed of the frame that its pixels come from.
+type Patch { seed: u8, corners: Corners }
+type Patches = List<Patch> where it.size <= 8
+
+type Call =
+  | switch_on
+  | sleep
+  | status
+  | show(u8)
+  | show_region(u8, Corners)
+  | commit(Patches)
+  | cancel(Patches)
+
 type Fault = corrupt(Soon) | sleep_now | sleep_after(Soon) | sleep_during(Soon) | disconnect
 type Step { faults: List<Fault>, call: Call }
 type Steps = List<Step> where it.size <= 12
@@ -34,12 +47,22 @@ fn inject(fault: Fault) {
   }
 }
 
+fn update_of(panel: Panel, patches: Patches) -> Update {
+  var update = panel.begin_update()
+  for patch in patches {
+    add_or_panic(edit update, speckled(patch.seed), region_of(patch.corners))
+  }
+
+  update
+}
+
 // Makes the call on both the panel and the model, and returns its failure if it has one.
 fn perform(call: Call, edit panel: Panel, edit model: Frame) -> Failure? {
   {
     match call {
       :switch_on => panel.switch_on()
       :sleep => panel.sleep()
+      :status => _ = panel.status()
       :show(seed) => {
         model = speckled(seed)
         panel.show(speckled(seed))
@@ -48,6 +71,14 @@ fn perform(call: Call, edit panel: Panel, edit model: Frame) -> Failure? {
         model = patched(model, speckled(seed), region_of(corners))
         panel.show_region(speckled(seed), region_of(corners))
       }
+      :commit(patches) => {
+        for patch in patches {
+          model = patched(model, speckled(patch.seed), region_of(patch.corners))
+        }
+
+        panel.commit(update_of(panel, patches))
+      }
+      :cancel(patches) => update_of(panel, patches).cancel()
     }
   } catch Failure(failure) {
     return failure
@@ -57,10 +88,11 @@ fn perform(call: Call, edit panel: Panel, edit model: Frame) -> Failure? {
 }
 
 fn expect_done(call: Call, model: Frame) {
-  if call is :sleep {
-    expect Bridge.mode == :asleep
-  } else {
-    expect Bridge.mode == :on and Bridge.screen() == model
+  match call {
+    :sleep => expect Bridge.mode == :asleep
+    :status | :cancel(_) => {}
+    :switch_on | :show(_) | :show_region(_, _) | :commit(_) =>
+      expect Bridge.mode == :on and Bridge.screen() == model
   }
 }
 
@@ -81,19 +113,58 @@ test "whatever the bridge does, a call does its job or leaves a known mode" (ste
     } else {
       expect_done(step.call, model)
     }
+
+    expect panel.picture == model
   }
 
   expect Bridge.rejected.size <= faults.count(fault => fault is :sleep_during(_))
   expect_wake_before_display_on()
 }
 
+type LostCall { nth: Int where 1 <= it <= 40, loss: Loss }
+type LossyStep { lost_calls: List<LostCall>, faults: List<Fault>, call: Call }
+type LossySteps = List<LossyStep> where it.size <= 12
+
+test "with lost calls as well, a call does its job or reports the true mode" (steps: LossySteps) {
+  var panel = Panel.new(meter, attempts: 2), model = Frame.new(meter), link = LossyLink.new()
+  var mishaps = 0
+  for step in steps {
+    Bridge.is_connected = true
+    for fault in step.faults { inject(fault) }
+    for lost in step.lost_calls { link.lose(lost.nth, lost.loss) }
+    mishaps += step.faults.size + step.lost_calls.size
+
+    outcome = with Bridge = edit link { perform(step.call, edit panel, edit model) }
+    if outcome is some(failure) {
+      // It takes a mishap to spoil each attempt: at the call, at the shutdown and at the last
+      // status.
+      match failure.mode {
+        some(:asleep) => expect Bridge.mode == :asleep and mishaps >= 2
+        some(mode) => expect Bridge.mode == mode and mishaps >= 4
+        none => expect not Bridge.is_connected or mishaps >= 6
+      }
+    } else {
+      expect_done(step.call, model)
+    }
+
+    expect panel.picture == model
+  }
+
+  expect_wake_before_display_on()
+}
+
 test "whatever the link loses or delays, a call does its job or reports the true mode" {
   var panel = Panel.new(meter, attempts: each(1, 3)), model = Frame.new(meter)
   corners = Corners { left: 1, right: 3, top: 5, bottom: 11 }
+  commit = Call.commit([
+    Patch { seed: 3, corners: Corners { left: 0, right: 2, top: 0, bottom: 20 } },
+    Patch { seed: 4, corners: Corners { left: 1, right: 6, top: 7, bottom: 17 } },
+    Patch { seed: 5, corners },
+  ])
 
   // The port's contract rules out a late request, since a serial link keeps its order.
   simulate(except: [:late_request], () => {
-    for call in [Call.show(1), :show_region(2, corners), :sleep, :switch_on] {
+    for call in [Call.show(1), :show_region(2, corners), commit, :sleep, :switch_on] {
       if perform(call, edit panel, edit model) is some(failure) {
         expect failure.mode is none or failure.mode == Bridge.mode
       } else {

@@ -1,6 +1,6 @@
 import displaybridge { Address, Bridge, Frame, OutsidePanel, Panel, Region, Resolution }
 import displaybridge { SimulatedBridge, WrongResolution }
-import ./helpers { commands_sent, meter, patched, running_panel, speckled }
+import ./helpers { add_or_panic, commands_sent, meter, patched, running_panel, speckled }
 
 with Bridge = SimulatedBridge.new(meter)
 
@@ -33,6 +33,49 @@ test "an update is drawn when it's committed, with later regions on top" {
   expect before == speckled(0)
   expect Bridge.screen() == patched(patched(before, speckled(1), digit), speckled(2), overlapping)
   expect panel.picture == Bridge.screen()
+}
+
+test "an update of thousands of regions is drawn in full, with nothing else sent" {
+  resolution = Resolution { width: 128, height: 64 }
+  with Bridge = SimulatedBridge.new(resolution) {
+    var panel = Panel.new(resolution)
+    panel.show(speckled(0, resolution))
+    earlier = Bridge.send.calls.size
+    frame = speckled(1, resolution)
+    var update = panel.begin_update()
+    for y in 0..64 {
+      for x in 0..128 {
+        add_or_panic(edit update, frame, Region { x, y, width: 1, height: 1 })
+      }
+    }
+
+    panel.commit(take update)
+    expect Bridge.screen() == frame and panel.picture == frame
+    expect commands_sent(earlier).size == 1 + 2 * 128 * 64
+  }
+}
+
+test "a corrupted byte is noticed in any region of an update" {
+  var panel = running_panel()
+  var update = panel.begin_update()
+  for x in 0..6 {
+    add_or_panic(edit update, speckled(1), Region { x, y: 0, width: 1, height: 20 })
+  }
+
+  Bridge.corrupt_byte(each(1..=18))
+  panel.commit(take update)
+  expect Bridge.screen() == speckled(1)
+}
+
+test "an update keeps its other regions when one is refused" {
+  var panel = running_panel()
+  var update = panel.begin_update()
+  add_or_panic(edit update, speckled(1), digit)
+  var refusals = 0
+  update.add(speckled(2), Region { ..digit, width: 6 }) catch _ { refusals += 1 }
+  update.add(speckled(2, Resolution { width: 8, height: 32 }), digit) catch _ { refusals += 1 }
+  panel.commit(take update)
+  expect refusals == 2 and Bridge.screen() == patched(speckled(0), speckled(1), digit)
 }
 
 test "a canceled update changes nothing" {
@@ -86,8 +129,4 @@ test "what doesn't fit is refused, and nothing is sent" {
   }
 
   expect Bridge.send never called
-}
-
-fn add_or_panic(edit update: displaybridge.Update, frame: Frame, region: Region) {
-  update.add(frame, region) catch e { panic("{e}") }
 }
