@@ -1,4 +1,4 @@
-import displaybridge { Bridge, Command, Panel, SimulatedBridge }
+import displaybridge { Address, Bridge, Command, Mode, Panel, SimulatedBridge, Status }
 import ./helpers { commands_sent, expect_wake_before_display_on, meter }
 
 with Bridge = SimulatedBridge.new(meter)
@@ -19,6 +19,15 @@ test "the display is switched off before the bridge sleeps" {
   panel.sleep()
   expect commands_sent(earlier) == [:display_off, :sleep]
   expect panel.status().mode == :asleep
+}
+
+test "the status is the bridge's own, and reading it sends no command" {
+  var panel = Panel.new(meter)
+  address = Address { page: 1, column: 2, rows: 0x0f }
+  status = Status { mode: each(Mode.all), address, checksum: 7 }
+  Bridge.status.answer_next(:ok(status))
+  expect panel.status() == status
+  expect Bridge.send never called
 }
 
 test "a restarted host carries on from whichever mode it finds" {

@@ -73,6 +73,26 @@ test "a bridge that won't obey is reported in the mode that it's in" {
   expect panel.show(speckled(1)) fails Failure { problem: :rejected, mode: some(:on) }
 }
 
+test "a command that isn't plainly accepted spoils the attempt" {
+  var panel = running_panel(attempts: 1)
+  Bridge.send.answer_next(each(:link_down, :timed_out, :malformed))
+  expect panel.show(speckled(1)) fails Failure { problem: :no_answer, mode: some(:asleep) }
+}
+
+test "a status that isn't plainly answered spoils the attempt" {
+  var panel = running_panel(attempts: 1)
+  Bridge.status.answer_next(each(:link_down, :timed_out, :malformed))
+  expect panel.show(speckled(1)) fails Failure { problem: :no_answer, mode: some(:asleep) }
+}
+
+test "a wrong checksum is reported with what was expected and what arrived" {
+  var panel = running_panel(attempts: 1), arrived = speckled(1)
+  arrived.set(0, 0, not arrived.is_lit(0, 0))
+  Bridge.corrupt_byte(1, flips: 0x01)
+  expect panel.show(speckled(1)) fails Failure { problem: :wrong_checksum(sums), .. }
+    and sums == Mismatch { expected: speckled(1).checksum(), reported: arrived.checksum() }
+}
+
 // A link that turns every address into the top left corner's.
 type GarbledAddresses {}
 
@@ -99,6 +119,37 @@ test "pixels aren't written to an address that was damaged on its way" {
   expect Bridge.send.calls[earlier..].all(call => call.args.command is not :write([_, _]))
 }
 
+// A link that replaces the first address that it carries.
+type GarbledOnce { address: Address? }
+
+GarbledOnce is Bridge {
+  forward status
+
+  fn send(edit self, command: Command) -> Bridge.send {
+    if command is :set_page(_) and @address.take() is some(garbled) {
+      return Bridge.send(:set_page(garbled))
+    }
+
+    Bridge.send(command)
+  }
+}
+
+test "damage to any one part of an address is noticed, and the picture is drawn again" {
+  var panel = running_panel()
+  sent = Address { page: 0, column: 1, rows: 0xe0 }
+  var link = GarbledOnce {
+    address: each(
+      Address { ..sent, page: 1 },
+      Address { ..sent, column: 2 },
+      Address { ..sent, rows: 0xff },
+    ),
+  }
+
+  with Bridge = edit link { panel.show_region(speckled(1), digit) }
+  expect Bridge.screen() == patched(speckled(0), speckled(1), digit)
+  expect Bridge.send(:clear_checksum).calls.size == 3
+}
+
 // A link that takes 10 ms for each command.
 type SlowLink {}
 
@@ -122,6 +173,43 @@ test "a call that's canceled partway still puts the panel to sleep" {
   }
 
   expect Bridge.mode == :asleep and Bridge.rejected.is_empty()
+}
+
+test "a call that's canceled isn't retried" {
+  var panel = running_panel()
+  if each(true, false) {
+    Bridge.send.answer_next(:canceled)
+  } else {
+    Bridge.status.answer_next(:canceled)
+  }
+
+  expect panel.show(speckled(1)) fails Failure { problem: :canceled, mode: some(:asleep) }
+}
+
+// A link on which every call takes nearly all of the second that it's allowed.
+type SlowestLink {}
+
+SlowestLink is Bridge {
+  fn send(self, command: Command) -> Bridge.send {
+    if tasks.sleep(990ms) is :woke { Bridge.send(command) } else { :canceled }
+  }
+
+  fn status(self) -> Bridge.status {
+    if tasks.sleep(990ms) is :woke { Bridge.status() } else { :canceled }
+  }
+}
+
+// Stet gives a canceled task 5 s to clean up, and the shutdown's fifth call is `sleep`.
+test "a cancel on the slowest link leaves time to put the panel to sleep, but not to confirm it" {
+  var panel = running_panel()
+  with Bridge = (SlowestLink {}) {
+    expect tasks.limit_waits(7500ms, () => panel.show(speckled(1))) fails Failure {
+      problem: :canceled,
+      mode: none,
+    }
+  }
+
+  expect Bridge.mode == :asleep
 }
 
 test "a failure says what happened and where the panel was left" {
