@@ -9,6 +9,9 @@ pub type Frame { pub readonly resolution: Resolution, pages: List<List<u8>> }
 // A frame with every pixel dark.
 pub fn Frame.new(resolution: Resolution) -> Frame {
   claim result.resolution == resolution
+  claim every x: Int, y: Int {
+    if resolution.has_pixel(x, y) { not result.is_lit(x, y) }
+  }
 
   dark_page = List.filled(resolution.width, u8(0))
   Frame { resolution, pages: List.filled(resolution.page_count(), dark_page) }
@@ -23,6 +26,14 @@ pub fn Frame.is_lit(self, x: Int, y: Int) -> Bool {
 pub fn Frame.set(edit self, x: Int, y: Int, is_lit: Bool = true) {
   require @resolution.has_pixel(x, y)
 
+  claim @resolution == old @resolution
+  claim every any_x: Int, any_y: Int {
+    if @resolution.has_pixel(any_x, any_y) {
+      @is_lit(any_x, any_y)
+        == if any_x == x and any_y == y { is_lit } else { (old self).is_lit(any_x, any_y) }
+    }
+  }
+
   edit byte = @pages[y / rows_per_page][x]
   row = u8(1) << (y % rows_per_page)
   byte = if is_lit { byte | row } else { byte & ~row }
@@ -30,9 +41,36 @@ pub fn Frame.set(edit self, x: Int, y: Int, is_lit: Bool = true) {
 
 // Lights every pixel of a region, or darkens it.
 pub fn Frame.fill(edit self, region: Region, is_lit: Bool = true) fails OutsidePanel {
+  claim @resolution == old @resolution
+  claim fails == not @resolution.has_region(region)
+  claim if fails { identical(self, old self) }
+  claim if succeeds {
+    every x: Int, y: Int {
+      if @resolution.has_pixel(x, y) {
+        @is_lit(x, y) == if region.has_pixel(x, y) { is_lit } else { (old self).is_lit(x, y) }
+      }
+    }
+  }
+
   if not @resolution.has_region(region) { fail OutsidePanel { region, resolution: @resolution } }
   for y in region.y..region.y + region.height {
-    for x in region.x..region.x + region.width { @set(x, y, is_lit) }
+    invariant every any_x: Int, any_y: Int {
+      if @resolution.has_pixel(any_x, any_y) {
+        is_done = region.has_pixel(any_x, any_y) and any_y < y
+        @is_lit(any_x, any_y) == if is_done { is_lit } else { (old self).is_lit(any_x, any_y) }
+      }
+    }
+
+    for x in region.x..region.x + region.width {
+      invariant every any_x: Int, any_y: Int {
+        if @resolution.has_pixel(any_x, any_y) {
+          is_done = region.has_pixel(any_x, any_y) and (any_y < y or any_y == y and any_x < x)
+          @is_lit(any_x, any_y) == if is_done { is_lit } else { (old self).is_lit(any_x, any_y) }
+        }
+      }
+
+      @set(x, y, is_lit)
+    }
   }
 }
 

@@ -32,7 +32,11 @@ pub fn Resolution.page_count(self) -> Size {
 }
 
 // The region that covers the whole panel.
-pub fn Resolution.whole(self) -> Region { Region { x: 0, y: 0, width: @width, height: @height } }
+pub fn Resolution.whole(self) -> Region {
+  claim every x: Int, y: Int { result.has_pixel(x, y) == @has_pixel(x, y) }
+
+  Region { x: 0, y: 0, width: @width, height: @height }
+}
 
 pub spec fn Region.has_pixel(self, x: Int, y: Int) -> Bool {
   @x <= x < @x + @width and @y <= y < @y + @height

@@ -36,6 +36,9 @@ pub fn checksum_of(writes: [PageWrite]) -> u32 {
 pub fn has_row(byte: u8, row: Int) -> Bool {
   require 0 <= row < rows_per_page
 
+  // The top row is the lowest bit.
+  claim result == ((byte & (u8(1) << row)) != 0)
+
   ((byte >> row) & 1) == 1
 }
 
