@@ -78,7 +78,7 @@ pub fn Frame.fill(edit self, region: Region, is_lit: Bool = true) fails OutsideP
 internal fn Frame.page_writes(self, region: Region) -> List<PageWrite> {
   require @resolution.has_region(region)
 
-  claim every write in result { write.fits(@resolution) and write.bytes.size > 0 }
+  claim every write in result { write.is_inside(@resolution) }
 
   // No write touches a pixel outside the region.
   claim every write in result {
@@ -116,6 +116,10 @@ fn Frame.page_write(self, region: Region, page: Size) -> PageWrite {
 
   claim result.address.page == page and result.address.column == region.x
   claim result.bytes.size == region.width
+  claim every row in 0..8 {
+    has_row(result.address.rows, row) == (region.y <= page * 8 + row < region.y + region.height)
+  }
+
   claim every x: Int, y: Int {
     result.covers(x, y) == (region.has_pixel(x, y) and y / 8 == page)
   }

@@ -13,6 +13,14 @@ pub fn PageWrite.fits(self, resolution: Resolution) -> Bool {
   @address.page < resolution.page_count() and @address.column + @bytes.size <= resolution.width
 }
 
+// Whether the write has some columns, and is all inside the panel. Unlike `fits`, this rules out
+// the rows of the last page that lie below the panel's edge.
+pub spec fn PageWrite.is_inside(self, resolution: Resolution) -> Bool {
+  @fits(resolution) and @bytes.size > 0 and every row in 0..8 {
+    if has_row(@address.rows, row) { @address.page * 8 + row < resolution.height }
+  }
+}
+
 // Whether the write changes this pixel.
 pub spec fn PageWrite.covers(self, x: Int, y: Int) -> Bool {
   y >= 0

@@ -23,12 +23,19 @@ spec fn is_permitted_now(command: Command) -> Bool {
 // An address is within the panel, and so is every byte that's written at the bridge's address.
 spec fn stays_inside(command: Command, resolution: Resolution) -> Bool {
   match command {
-    :set_page(to) => to.page * 8 < resolution.height and to.column < resolution.width
+    :set_page(to) => has_rows_inside(to, resolution) and to.column < resolution.width
     :write(bytes) => last Bridge.status returned :ok(status)
       and status.address is some(to)
-      and to.page * 8 < resolution.height
+      and has_rows_inside(to, resolution)
       and to.column + bytes.size <= resolution.width
     else => true
+  }
+}
+
+// The last page may be only partly visible, so the address's rows matter as well as its page.
+spec fn has_rows_inside(address: Address, resolution: Resolution) -> Bool {
+  address.page * 8 < resolution.height and every row in 0..8 {
+    if pages.has_row(address.rows, row) { address.page * 8 + row < resolution.height }
   }
 }
 

@@ -4,7 +4,7 @@ part of displaybridge
 // Dirty regions that are waiting to be drawn together. Nothing is sent until the update is
 // committed, and code that neither commits nor cancels it doesn't compile.
 pub unique type Update { resolution: Resolution, writes: List<PageWrite> } must finish
-  claim every write in @writes { write.fits(@resolution) and write.bytes.size > 0 }
+  claim every write in @writes { write.is_inside(@resolution) }
 
 pub fn Panel.begin_update(self) -> Update { Update { resolution: @picture.resolution, writes: [] } }
 
