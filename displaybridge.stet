@@ -9,7 +9,7 @@ part bridge, failures, protocol, recovery, rules, update
 
 import ./frame
 import ./geometry
-import ./pages { PageWrite }
+import ./pages { PageWrite, pixel_written }
 
 pub type Address = pages.Address
 pub type Frame = frame.Frame
@@ -37,6 +37,11 @@ pub unique type Panel {
 
   claim every pub method { @picture.resolution == (old self).picture.resolution }
 
+  // A call that's refused sends nothing and changes nothing.
+  claim every pub method {
+    if fails and not fails Failure { Bridge.send never called and identical(self, old self) }
+  }
+
   // A failure gives the mode that the bridge was left in, unless the bridge didn't answer.
   claim every pub method {
     if fails Failure(failure) {
@@ -51,6 +56,9 @@ pub unique type Panel {
 // Starts with a dark picture. It sends nothing, so it can't fail.
 pub fn Panel.new(resolution: Resolution, attempts: Attempts = 3) -> Panel {
   claim result.picture.resolution == resolution
+  claim every x: Int, y: Int {
+    if resolution.has_pixel(x, y) { not result.picture.is_lit(x, y) }
+  }
 
   Panel { picture: Frame.new(resolution), attempts }
 }
@@ -58,6 +66,7 @@ pub fn Panel.new(resolution: Resolution, attempts: Attempts = 3) -> Panel {
 // Brings the bridge up from whichever mode it's in, and restores the picture if it was lost.
 pub fn Panel.switch_on(edit self) fails Failure uses Bridge {
   claim if succeeds { is_left_in(:on) }
+  claim identical(@picture, old @picture)
 
   @draw([])
 }
@@ -69,6 +78,9 @@ pub fn Panel.show(edit self, frame: Frame) fails Failure | WrongResolution uses 
     last Bridge.status returned :ok(status) and status.checksum == frame.checksum()
   }
 
+  claim (fails WrongResolution) == (frame.resolution != @picture.resolution)
+  claim if frame.resolution == @picture.resolution { identical(@picture, frame) }
+
   check_resolution(@picture.resolution, given: frame.resolution)
   @picture = frame
   @draw(@picture.all_page_writes())
@@ -77,12 +89,18 @@ pub fn Panel.show(edit self, frame: Frame) fails Failure | WrongResolution uses 
 // Switches the display off and puts the bridge to sleep.
 pub fn Panel.sleep(edit self) fails Failure uses Bridge {
   claim if succeeds { is_left_in(:asleep) }
+  claim identical(@picture, old @picture)
 
   with_recovery(@attempts, power_down)
 }
 
 // Reads back the bridge's mode and checksum.
 pub fn Panel.status(edit self) -> Status fails Failure uses Bridge {
+  claim identical(@picture, old @picture)
+  claim if succeeds {
+    Bridge.send never called and last Bridge.status returned :ok(status) and status == result
+  }
+
   with_recovery(@attempts, read_status)
 }
 

@@ -1,6 +1,6 @@
 // A picture in the host's memory, laid out in pages as the bridge keeps it.
 import ./geometry { OutsidePanel, Region, Resolution, rows_per_page }
-import ./pages { Address, PageWrite, checksum_of, has_row, overlay, rows_between }
+import ./pages { Address, PageWrite, checksum_of, has_row, overlay, pixel_written, rows_between }
 
 pub type Frame { pub readonly resolution: Resolution, pages: List<List<u8>> }
   claim @pages.size == @resolution.page_count()
@@ -98,6 +98,13 @@ internal fn Frame.page_writes(self, region: Region) -> List<PageWrite> {
   // No page is written twice.
   claim every at, write in result { write.address.page == region.y / 8 + at }
 
+  // So together they copy the region, and nothing else.
+  claim every x: Int, y: Int {
+    pixel_written(result, x, y) == if region.has_pixel(x, y) { some(@is_lit(x, y)) } else { none }
+  } by {
+    pages.only_write_wins(result, y / 8 - region.y / 8, x, y)
+  }
+
   var writes = List<PageWrite>()
   if region.width == 0 or region.height == 0 { return writes }
   last_row = region.y + region.height - 1
@@ -149,6 +156,28 @@ internal fn Frame.apply(edit self, write: PageWrite) {
 
   Address { page, column, rows } = write.address
   overlay(edit @pages[page][column..column + write.bytes.size], write.bytes, rows)
+}
+
+internal fn Frame.apply_all(edit self, writes: [PageWrite]) {
+  proved require every write in writes { write.fits(@resolution) }
+
+  claim @resolution == old @resolution
+  claim @follows_from(old self, writes)
+
+  for done, write in writes {
+    invariant @follows_from(old self, writes[..done])
+
+    @apply(write)
+  }
+}
+
+// Whether making these writes on a panel that shows `earlier` leaves it showing this frame.
+internal spec fn Frame.follows_from(self, earlier: Frame, writes: [PageWrite]) -> Bool {
+  @resolution == earlier.resolution and every x: Int, y: Int {
+    if @resolution.has_pixel(x, y) {
+      @is_lit(x, y) == (pixel_written(writes, x, y) else earlier.is_lit(x, y))
+    }
+  }
 }
 
 // The checksum that the bridge reports once it has received this whole frame intact.

@@ -34,6 +34,29 @@ pub spec fn PageWrite.lights(self, x: Int, y: Int) -> Bool {
   @covers(x, y) and has_row(@bytes[x - @address.column], y % 8)
 }
 
+// Whether these writes, made in order, leave this pixel lit. It's none if they don't touch it.
+pub spec fn pixel_written(writes: [PageWrite], x: Int, y: Int) -> Bool? {
+  last = writes.last() else return none
+  if last.covers(x, y) { last.lights(x, y) } else { pixel_written(writes[..writes.size - 1], x, y) }
+}
+
+pub proof fn later_writes_win(earlier: [PageWrite], later: [PageWrite], x: Int, y: Int) {
+  claim pixel_written(earlier + later, x, y)
+    == (pixel_written(later, x, y) else pixel_written(earlier, x, y))
+}
+
+// A pixel that only one write may cover is as that write leaves it.
+pub proof fn only_write_wins(writes: [PageWrite], at: Int, x: Int, y: Int) {
+  require every other, write in writes { other == at or not write.covers(x, y) }
+
+  claim pixel_written(writes, x, y)
+    == if 0 <= at < writes.size and writes[at].covers(x, y) {
+      some(writes[at].lights(x, y))
+    } else {
+      none
+    }
+}
+
 // What the bridge's checksum is after these writes, if it was cleared before them.
 pub fn checksum_of(writes: [PageWrite]) -> u32 {
   var checksum: u32 = 0

@@ -6,13 +6,39 @@ part of displaybridge
 pub unique type Update { resolution: Resolution, writes: List<PageWrite> } must finish
   claim every write in @writes { write.is_inside(@resolution) }
 
-pub fn Panel.begin_update(self) -> Update { Update { resolution: @picture.resolution, writes: [] } }
+// Whether the update lights this pixel. It's none if the pixel isn't in any of its regions.
+pub spec fn Update.pixel(self, x: Int, y: Int) -> Bool? { pixel_written(@writes, x, y) }
+
+pub fn Panel.begin_update(self) -> Update {
+  claim result.resolution == @picture.resolution
+  claim every x: Int, y: Int { result.pixel(x, y) is none }
+
+  Update { resolution: @picture.resolution, writes: [] }
+}
 
 // Adds a region, with the pixels that the frame has there now. Where two overlap, the later wins.
 pub fn Update.add(edit self, frame: Frame, region: Region) fails OutsidePanel | WrongResolution {
+  claim @resolution == old @resolution
+  claim succeeds == (frame.resolution == @resolution and @resolution.has_region(region))
+  claim every x: Int, y: Int {
+    @pixel(x, y)
+      == if succeeds and region.has_pixel(x, y) {
+        some(frame.is_lit(x, y))
+      } else {
+        (old self).pixel(x, y)
+      }
+  }
+
   check_resolution(@resolution, given: frame.resolution)
   if not @resolution.has_region(region) { fail OutsidePanel { region, resolution: @resolution } }
-  @writes.append(frame.page_writes(region))
+  added = frame.page_writes(region)
+  prove every x: Int, y: Int {
+    pixel_written(@writes + added, x, y) == (pixel_written(added, x, y) else @pixel(x, y))
+  } by {
+    pages.later_writes_win(@writes, added, x, y)
+  }
+
+  @writes.append(added)
 }
 
 // Throws the update away, and leaves the panel as it is.
@@ -21,10 +47,20 @@ pub fn Update.cancel(take self) { Update { .. } = take self }
 // Draws the update's regions, and brings the bridge up first if it isn't on.
 pub fn Panel.commit(edit self, take update: Update) fails Failure | WrongResolution uses Bridge {
   claim if succeeds { is_left_in(:on) }
+  claim (fails WrongResolution) == (update.resolution != @picture.resolution)
+
+  // The picture gets all of the update's pixels and keeps its others, even if the drawing fails.
+  claim if update.resolution == @picture.resolution {
+    every x: Int, y: Int {
+      if @picture.resolution.has_pixel(x, y) {
+        @picture.is_lit(x, y) == (update.pixel(x, y) else (old @picture).is_lit(x, y))
+      }
+    }
+  }
 
   Update { resolution, writes } = take update
   check_resolution(@picture.resolution, given: resolution)
-  for write in writes { @picture.apply(write) }
+  @picture.apply_all(writes)
   @draw(writes)
 }
 
@@ -32,6 +68,20 @@ pub fn Panel.commit(edit self, take update: Update) fails Failure | WrongResolut
 pub fn Panel.show_region(edit self, frame: Frame, region: Region)
     fails Failure | OutsidePanel | WrongResolution uses Bridge {
   claim if succeeds { is_left_in(:on) }
+
+  spec is_valid =
+    frame.resolution == (old @picture).resolution and frame.resolution.has_region(region)
+  claim is_valid == (succeeds or fails Failure)
+
+  // The picture gets the region's pixels and keeps its others, even if the drawing fails.
+  claim if is_valid {
+    every x: Int, y: Int {
+      if frame.resolution.has_pixel(x, y) {
+        @picture.is_lit(x, y)
+          == if region.has_pixel(x, y) { frame.is_lit(x, y) } else { (old @picture).is_lit(x, y) }
+      }
+    }
+  }
 
   var update = @begin_update()
   update.add(frame, region) catch refusal {
