@@ -37,6 +37,17 @@ pub unique type Panel {
 
   claim every pub method { @picture.resolution == (old self).picture.resolution }
 
+  // A picture only counts as confirmed from when it's drawn until something could have spoiled it.
+  // Going toward sleep can't, since the next drawing finds the bridge off and sends everything.
+  claim every pub method {
+    if @is_confirmed {
+      has_drawn(@picture, old self)
+        or (old self).is_confirmed
+          and identical(@picture, (old self).picture)
+          and every Bridge.send(command) returned _ { command is :display_off | :sleep }
+    }
+  }
+
   // A call that's refused sends nothing and changes nothing.
   claim every pub method {
     if fails and not fails Failure { Bridge.send never called and identical(self, old self) }
@@ -55,7 +66,7 @@ pub unique type Panel {
 
 // Starts with a dark picture. It sends nothing, so it can't fail.
 pub fn Panel.new(resolution: Resolution, attempts: Attempts = 3) -> Panel {
-  claim result.picture.resolution == resolution
+  claim result.picture.resolution == resolution and not result.is_confirmed
   claim every x: Int, y: Int {
     if resolution.has_pixel(x, y) { not result.picture.is_lit(x, y) }
   }
@@ -67,6 +78,7 @@ pub fn Panel.new(resolution: Resolution, attempts: Attempts = 3) -> Panel {
 pub fn Panel.switch_on(edit self) fails Failure uses Bridge {
   claim if succeeds { is_left_in(:on) }
   claim identical(@picture, old @picture)
+  claim if succeeds { has_drawn(@picture, old self) }
 
   @draw([])
 }
@@ -80,6 +92,7 @@ pub fn Panel.show(edit self, frame: Frame) fails Failure | WrongResolution uses 
 
   claim (fails WrongResolution) == (frame.resolution != @picture.resolution)
   claim if frame.resolution == @picture.resolution { identical(@picture, frame) }
+  claim if succeeds { has_drawn(frame, old self) }
 
   check_resolution(@picture.resolution, given: frame.resolution)
   @picture = frame
@@ -107,11 +120,21 @@ pub fn Panel.status(edit self) -> Status fails Failure uses Bridge {
 // Makes the panel show the picture, which `changes` have already been applied to. They're all that
 // is sent, unless the bridge may have lost the rest.
 fn Panel.draw(edit self, changes: [PageWrite]) fails Failure {
+  claim identical(@picture, old @picture)
+  claim @is_confirmed == succeeds
+  claim if succeeds { last transfer(writes) returned _ and has_delivered(writes) }
+  claim if succeeds { has_sent_all_or(changes, old self) }
+
   attempts = @attempts
   with_recovery(attempts, () => @draw_once(changes))
 }
 
 fn Panel.draw_once(edit self, changes: [PageWrite]) fails Problem {
+  claim identical(@picture, old @picture)
+  claim @is_confirmed == succeeds
+  claim if succeeds { last transfer(writes) returned _ and has_delivered(writes) }
+  claim if succeeds { has_sent_all_or(changes, old self) }
+
   was_confirmed = replace(edit @is_confirmed, false)
   mode = read_status().mode
   power_up(mode)

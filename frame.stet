@@ -115,7 +115,19 @@ internal fn Frame.page_writes(self, region: Region) -> List<PageWrite> {
   writes
 }
 
-internal fn Frame.all_page_writes(self) -> List<PageWrite> { @page_writes(@resolution.whole()) }
+internal fn Frame.all_page_writes(self) -> List<PageWrite> {
+  claim every write in result { write.is_inside(@resolution) }
+  claim @is_drawn_by(result)
+
+  @page_writes(@resolution.whole())
+}
+
+// Whether these writes leave a panel showing this frame, whatever it showed before.
+internal spec fn Frame.is_drawn_by(self, writes: [PageWrite]) -> Bool {
+  every x: Int, y: Int {
+    if @resolution.has_pixel(x, y) { pixel_written(writes, x, y) == some(@is_lit(x, y)) }
+  }
+}
 
 // The part of a region that lies in one page.
 fn Frame.page_write(self, region: Region, page: Size) -> PageWrite {

@@ -50,21 +50,7 @@ fn power_down() fails Problem {
 
 // Sends the writes to a bridge that's on, and checks that they arrived intact.
 fn transfer(writes: [PageWrite]) fails Problem {
-  // The checksum is cleared, and then each write is sent once, in order, after its own address.
-  claim if succeeds {
-    Bridge.send.calls.size == 1 + 2 * writes.size and command_sent(0) is :clear_checksum
-  }
-
-  claim if succeeds {
-    every at, write in writes {
-      command_sent(2 * at + 1) == :set_page(write.address)
-        and command_sent(2 * at + 2) == :write(write.bytes)
-    }
-  }
-
-  claim if succeeds {
-    last Bridge.status returned :ok(status) and status.checksum == pages.checksum_of(writes)
-  }
+  claim if succeeds { has_delivered(writes) and is_undisturbed(writes) }
 
   send(:clear_checksum)
   for write in writes {

@@ -23,12 +23,15 @@ fn shut_down(attempts: Attempts) -> Mode? {
 }
 
 fn retry<R>(attempts: Attempts, work: fn() -> R fails Problem) -> R fails Problem {
+  // The first attempt is outside the loop, so that a proof can tell it from the retries.
+  var problem = { return work() } catch first { first }
   for _ in 1..attempts {
-    return work() catch problem {
-      if problem is :canceled { fail problem }
+    if problem is :canceled { break }
+    return work() catch next {
+      problem = next
       continue
     }
   }
 
-  work()
+  fail problem
 }

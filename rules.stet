@@ -45,3 +45,43 @@ spec fn is_left_in(mode: Mode) -> Bool {
 }
 
 spec fn command_sent(at: Int) -> Command { Bridge.send.calls[at].args.command }
+
+// The latest commands cleared the checksum, and then sent each of these writes once, in order,
+// after its own address. The bridge then reported that it was on, with the checksum of just those
+// bytes.
+spec fn has_delivered(writes: [PageWrite]) -> Bool {
+  start = Bridge.send.calls.size - 2 * writes.size - 1
+  start >= 0
+    and command_sent(start) is :clear_checksum
+    and every at, write in writes {
+      command_sent(start + 2 * at + 1) == :set_page(write.address)
+        and command_sent(start + 2 * at + 2) == :write(write.bytes)
+    }
+    and is_left_in(:on)
+    and last Bridge.status returned :ok(status)
+    and status.checksum == pages.checksum_of(writes)
+}
+
+// The bridge was on at every status, and was sent nothing but these writes.
+spec fn is_undisturbed(writes: [PageWrite]) -> Bool {
+  Bridge.send.calls.size == 1 + 2 * writes.size
+    and every Bridge.status returned answer { answer is :ok(status) and status.mode == :on }
+}
+
+// The last transfer had the panel's whole picture, or else just these changes to a confirmed one.
+spec fn has_sent_all_or(changes: [PageWrite], panel: Panel) -> Bool {
+  last transfer(writes) returned _
+    and (panel.picture.is_drawn_by(writes)
+      or panel.is_confirmed and is_undisturbed(writes) and writes == changes)
+}
+
+// What was delivered leaves the screen showing this picture. Either it has every pixel, or the
+// bridge still held the earlier picture, and it has every pixel that differs.
+spec fn has_drawn(picture: Frame, earlier: Panel) -> Bool {
+  last transfer(writes) returned _
+    and has_delivered(writes)
+    and (picture.is_drawn_by(writes)
+      or earlier.is_confirmed
+        and is_undisturbed(writes)
+        and picture.follows_from(earlier.picture, writes))
+}

@@ -58,6 +58,8 @@ pub fn Panel.commit(edit self, take update: Update) fails Failure | WrongResolut
     }
   }
 
+  claim if succeeds { has_drawn(@picture, old self) }
+
   Update { resolution, writes } = take update
   check_resolution(@picture.resolution, given: resolution)
   @picture.apply_all(writes)
@@ -82,6 +84,8 @@ pub fn Panel.show_region(edit self, frame: Frame, region: Region)
       }
     }
   }
+
+  claim if succeeds { has_drawn(@picture, old self) }
 
   var update = @begin_update()
   update.add(frame, region) catch refusal {
