@@ -7,6 +7,7 @@ must only panic explicitly
 
 part bridge, failures, protocol, recovery, rules, update
 
+import crc
 import ./frame
 import ./geometry
 import ./pages { PageWrite, pixel_written }

@@ -57,10 +57,21 @@ pub proof fn only_write_wins(writes: [PageWrite], at: Int, x: Int, y: Int) {
     }
 }
 
+pub spec fn bytes_of(writes: [PageWrite]) -> [u8] { writes.flat_map(write => write.bytes) }
+
 // What the bridge's checksum is after these writes, if it was cleared before them.
 pub fn checksum_of(writes: [PageWrite]) -> u32 {
+  claim result == crc.crc32_of(0, bytes_of(writes))
+
   var checksum: u32 = 0
-  for write in writes { checksum = crc.crc32(checksum, write.bytes) }
+  proof crc.crc32_of_concatenation(0, [], [])
+  for done, write in writes {
+    invariant checksum == crc.crc32_of(0, bytes_of(writes[..done]))
+
+    proof crc.crc32_of_concatenation(0, bytes_of(writes[..done]), write.bytes)
+    checksum = crc.crc32(checksum, write.bytes)
+  }
+
   checksum
 }
 

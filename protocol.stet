@@ -52,6 +52,13 @@ fn power_down() fails Problem {
 fn transfer(writes: [PageWrite]) fails Problem {
   claim if succeeds { has_delivered(writes) and is_undisturbed(writes) }
 
+  // Pixels are only called damaged if all were sent, and the bridge's checksum isn't theirs.
+  claim if fails :wrong_checksum(_) {
+    is_undisturbed(writes)
+      and last Bridge.status returned :ok(status)
+      and status.checksum != expected_checksum(writes)
+  }
+
   send(:clear_checksum)
   for write in writes {
     send(:set_page(write.address))

@@ -59,8 +59,11 @@ spec fn has_delivered(writes: [PageWrite]) -> Bool {
     }
     and is_left_in(:on)
     and last Bridge.status returned :ok(status)
-    and status.checksum == pages.checksum_of(writes)
+    and status.checksum == expected_checksum(writes)
 }
+
+// What a bridge reports if these writes reach it intact, after its checksum was cleared.
+spec fn expected_checksum(writes: [PageWrite]) -> u32 { crc.crc32_of(0, pages.bytes_of(writes)) }
 
 // The bridge was on at every status, and was sent nothing but these writes.
 spec fn is_undisturbed(writes: [PageWrite]) -> Bool {
