@@ -38,6 +38,13 @@ pub unique type Panel {
 
   claim every pub method { @picture.resolution == (old self).picture.resolution }
 
+  // Every call gets the panel's number of attempts, which never changes.
+  claim every pub method {
+    before with_recovery(attempts, _) { attempts == (old self).attempts }
+  }
+
+  claim every pub method { @attempts == (old self).attempts }
+
   // A picture only counts as confirmed from when it's drawn until something could have spoiled it.
   // Going toward sleep can't, since the next drawing finds the bridge off and sends everything.
   claim every pub method {
@@ -45,7 +52,7 @@ pub unique type Panel {
       has_drawn(@picture, old self)
         or (old self).is_confirmed
           and identical(@picture, (old self).picture)
-          and every Bridge.send(command) returned _ { command is :display_off | :sleep }
+          and is_only_powering_down()
     }
   }
 
@@ -56,18 +63,13 @@ pub unique type Panel {
 
   // A failure gives the mode that the bridge was left in, unless the bridge didn't answer.
   claim every pub method {
-    if fails Failure(failure) {
-      match failure.mode {
-        some(mode) => is_left_in(mode) and (mode == :asleep or power_down failed _)
-        none =>
-          is_status_fresh() and Bridge.status called and not last Bridge.status returned :ok(_)
-      }
-    }
+    if fails Failure(failure) { is_shut_down_to(failure.mode) }
   }
 
 // Starts with a dark picture. It sends nothing, so it can't fail.
 pub fn Panel.new(resolution: Resolution, attempts: Attempts = 3) -> Panel {
   claim result.picture.resolution == resolution and not result.is_confirmed
+  claim result.attempts == attempts
   claim every x: Int, y: Int {
     if resolution.has_pixel(x, y) { not result.picture.is_lit(x, y) }
   }
@@ -121,8 +123,7 @@ pub fn Panel.status(edit self) -> Status fails Failure uses Bridge {
 // Makes the panel show the picture, which `changes` have already been applied to. They're all that
 // is sent, unless the bridge may have lost the rest.
 fn Panel.draw(edit self, changes: [PageWrite]) fails Failure {
-  claim identical(@picture, old @picture)
-  claim @is_confirmed == succeeds
+  claim identical(self, Panel { ..old self, is_confirmed: succeeds })
   claim if succeeds { last transfer(writes) returned _ and has_delivered(writes) }
   claim if succeeds { has_sent_all_or(changes, old self) }
 
@@ -131,8 +132,7 @@ fn Panel.draw(edit self, changes: [PageWrite]) fails Failure {
 }
 
 fn Panel.draw_once(edit self, changes: [PageWrite]) fails Problem {
-  claim identical(@picture, old @picture)
-  claim @is_confirmed == succeeds
+  claim identical(self, Panel { ..old self, is_confirmed: succeeds })
   claim if succeeds { last transfer(writes) returned _ and has_delivered(writes) }
   claim if succeeds { has_sent_all_or(changes, old self) }
 

@@ -42,6 +42,8 @@ fn power_up(from: Mode) fails Problem {
 }
 
 fn power_down() fails Problem {
+  claim is_only_powering_down()
+
   from = read_status().mode
   if from == :on { send(:display_off) }
   if from != :asleep { send(:sleep) }

@@ -7,6 +7,10 @@ pub type Attempts = Size where it >= 1
 // Runs the work until it succeeds or the attempts run out. Every call that reaches the bridge goes
 // through here, so that none can fail and leave a half-drawn picture showing.
 fn with_recovery<R>(attempts: Attempts, work: fn() -> R fails Problem) -> R fails Failure {
+  // The work, and the shutdown after it fails, each get all of the attempts.
+  claim every retry(allowed, _) failed _ { allowed == attempts }
+  claim if fails { shut_down(attempts) called }
+
   retry(attempts, work) catch problem {
     fail Failure { problem, mode: as_cleanup(() => shut_down(attempts)) }
   }
@@ -14,6 +18,9 @@ fn with_recovery<R>(attempts: Attempts, work: fn() -> R fails Problem) -> R fail
 
 // Tries to put the bridge to sleep, and returns the mode that it reports afterward, if it answers.
 fn shut_down(attempts: Attempts) -> Mode? {
+  claim before retry(allowed, _) { allowed == attempts }
+  claim is_only_powering_down() and is_shut_down_to(result)
+
   retry(attempts, power_down) catch _ {
     status = retry(attempts, read_status) catch _ { return none }
     return status.mode

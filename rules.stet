@@ -44,6 +44,19 @@ spec fn is_left_in(mode: Mode) -> Bool {
   is_status_fresh() and last Bridge.status returned :ok(status) and status.mode == mode
 }
 
+// The bridge was left in this mode, which is asleep unless powering down failed. With none, it
+// didn't answer the last status.
+spec fn is_shut_down_to(reported: Mode?) -> Bool {
+  match reported {
+    some(mode) => is_left_in(mode) and (mode == :asleep or power_down failed _)
+    none => is_status_fresh() and Bridge.status called and not last Bridge.status returned :ok(_)
+  }
+}
+
+spec fn is_only_powering_down() -> Bool {
+  every Bridge.send(command) returned _ { command is :display_off | :sleep }
+}
+
 spec fn command_sent(at: Int) -> Command { Bridge.send.calls[at].args.command }
 
 // The latest commands cleared the checksum, and then sent each of these writes once, in order,
