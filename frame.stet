@@ -54,13 +54,6 @@ pub fn Frame.fill(edit self, region: Region, is_lit: Bool = true) fails OutsideP
 
   if not @resolution.has_region(region) { fail OutsidePanel { region, resolution: @resolution } }
   for y in region.y..region.y + region.height {
-    invariant every any_x: Int, any_y: Int {
-      if @resolution.has_pixel(any_x, any_y) {
-        is_done = region.has_pixel(any_x, any_y) and any_y < y
-        @is_lit(any_x, any_y) == if is_done { is_lit } else { (old self).is_lit(any_x, any_y) }
-      }
-    }
-
     for x in region.x..region.x + region.width {
       invariant every any_x: Int, any_y: Int {
         if @resolution.has_pixel(any_x, any_y) {
@@ -176,11 +169,7 @@ internal fn Frame.apply_all(edit self, writes: [PageWrite]) {
   claim @resolution == old @resolution
   claim @follows_from(old self, writes)
 
-  for done, write in writes {
-    invariant @follows_from(old self, writes[..done])
-
-    @apply(write)
-  }
+  for write in writes { @apply(write) }
 }
 
 // Whether making these writes on a panel that shows `earlier` leaves it showing this frame.

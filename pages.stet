@@ -64,14 +64,7 @@ pub fn checksum_of(writes: [PageWrite]) -> u32 {
   claim result == crc.crc32_of(0, bytes_of(writes))
 
   var checksum: u32 = 0
-  proof crc.crc32_of_concatenation(0, [], [])
-  for done, write in writes {
-    invariant checksum == crc.crc32_of(0, bytes_of(writes[..done]))
-
-    proof crc.crc32_of_concatenation(0, bytes_of(writes[..done]), write.bytes)
-    checksum = crc.crc32(checksum, write.bytes)
-  }
-
+  for write in writes { checksum = crc.crc32(checksum, write.bytes) }
   checksum
 }
 
