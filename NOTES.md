@@ -3,6 +3,8 @@
 ## Open questions
 - **What if the bridge falls asleep just as a command is on its way?** No driver can see that coming. This one reads the status before every command and takes that as the current mode. So a bridge that falls asleep between the read and the command rejects that one command, and the driver recovers.
 - **What's the known mode if the link is dead, or the bridge won't obey?** The driver can't put it to sleep then. Its failure gives the mode that the bridge last reported, or says that it's unknown, and the next call starts by asking again.
+- **What if damage leaves the checksum unchanged?** Rule 5 can only hold as far as the checksum shows damage, since the chip has no way to read pixels back. Flipping five bytes in a row by 41 06 71 db 01 gives the same CRC-32, and the drawing is reported as shown.
+- **How long may the shutdown take after a cancel?** Stet gives a package 5 seconds, and the shutdown makes six calls of up to a second each. On the slowest link the bridge is put to sleep, but there's no time to confirm it, so the failure says that its mode is unknown. If that link loses a call too, the display can stay on.
 - **What are the chip's commands and bytes?** SPEC.md gives none, so the commands, the pages of eight rows and the CRC-32 are invented here. The driver stops at whole commands, and the program that uses it puts them on its serial link.
 
 ## What must always hold
@@ -16,4 +18,5 @@
 ## Other rules
 - Every drawing clears the checksum first, so `status` gives that of the last drawing. After a region it's the region's, and after a `switch_on` that had nothing to restore it's 0.
 - An empty region is allowed, and writes nothing.
+- `attempts` applies separately to a call, to the shutdown after it fails, and to the last status if that fails too.
 - A call that's canceled isn't retried. A `status` that fails is an error like any other, so it too tries to put the panel to sleep.
