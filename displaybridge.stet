@@ -43,6 +43,10 @@ pub unique type Panel {
     before with_recovery(attempts, _) { attempts == (old self).attempts }
   }
 
+  claim every pub method {
+    if succeeds or fails Failure(_) { with_recovery called }
+  }
+
   claim every pub method { @attempts == (old self).attempts }
 
   // A picture only counts as confirmed from when it's drawn until something could have spoiled it.
@@ -126,6 +130,7 @@ fn Panel.draw(edit self, changes: [PageWrite]) fails Failure {
   claim identical(self, Panel { ..old self, is_confirmed: succeeds })
   claim if succeeds { last transfer(writes) returned _ and has_delivered(writes) }
   claim if succeeds { has_sent_all_or(changes, old self) }
+  claim with_recovery called
 
   attempts = @attempts
   with_recovery(attempts, () => @draw_once(changes))
