@@ -1,5 +1,6 @@
 import displaybridge { Attempts, Bridge, Command, Frame, Panel, Region, Resolution, Update }
 import random
+import tasks
 
 // Three pages, of which the last is only half visible.
 pub const meter = Resolution { width: 6, height: 20 }
@@ -71,5 +72,18 @@ pub LossyLink is Bridge {
 
   fn status(edit self) -> Bridge.status {
     if @next_loss() is none { Bridge.status() } else { :link_down }
+  }
+}
+
+// A link on which every call takes this long.
+pub data DelayedLink { delay: Duration }
+
+pub DelayedLink is Bridge {
+  fn send(self, command: Command) -> Bridge.send {
+    if tasks.sleep(@delay) is :woke { Bridge.send(command) } else { :canceled }
+  }
+
+  fn status(self) -> Bridge.status {
+    if tasks.sleep(@delay) is :woke { Bridge.status() } else { :canceled }
   }
 }

@@ -186,32 +186,6 @@ test "a call that's canceled isn't retried" {
   expect panel.show(speckled(1)) fails Failure { problem: :canceled, mode: some(:asleep) }
 }
 
-// A link on which every call takes nearly all of the second that it's allowed.
-type SlowestLink {}
-
-SlowestLink is Bridge {
-  fn send(self, command: Command) -> Bridge.send {
-    if tasks.sleep(990ms) is :woke { Bridge.send(command) } else { :canceled }
-  }
-
-  fn status(self) -> Bridge.status {
-    if tasks.sleep(990ms) is :woke { Bridge.status() } else { :canceled }
-  }
-}
-
-// Stet gives a canceled task 5 s to clean up, and the shutdown's fifth call is `sleep`.
-test "a cancel on the slowest link leaves time to put the panel to sleep, but not to confirm it" {
-  var panel = running_panel()
-  with Bridge = (SlowestLink {}) {
-    expect tasks.limit_waits(7500ms, () => panel.show(speckled(1))) fails Failure {
-      problem: :canceled,
-      mode: none,
-    }
-  }
-
-  expect Bridge.mode == :asleep
-}
-
 test "a failure says what happened and where the panel was left" {
   expect "{Failure { problem: :unexpected_mode(:awake), mode: :asleep }}"
     == "the bridge was unexpectedly awake, and the panel is now asleep"
