@@ -42,7 +42,7 @@ fn power_up(from: Mode) fails Problem {
 }
 
 fn power_down() fails Problem {
-  claim is_only_powering_down()
+  claim is_only_powering_down() and fits_in_cleanup()
 
   from = read_status().mode
   if from == :on { send(:display_off) }

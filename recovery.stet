@@ -20,6 +20,7 @@ fn with_recovery<R>(attempts: Attempts, work: fn() -> R fails Problem) -> R fail
 fn shut_down(attempts: Attempts) -> Mode? {
   claim before retry(allowed, _) { allowed == attempts }
   claim is_only_powering_down() and is_shut_down_to(result)
+  claim power_down failed _ or fits_in_cleanup()
 
   retry(attempts, power_down) catch _ {
     status = retry(attempts, read_status) catch _ { return none }

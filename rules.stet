@@ -57,6 +57,9 @@ spec fn is_only_powering_down() -> Bool {
   every Bridge.send(command) returned _ { command is :display_off | :sleep }
 }
 
+// After a cancel, Stet allows 5 seconds for cleaning up, and each call may take nearly one.
+spec fn fits_in_cleanup() -> Bool { Bridge.send.calls.size + Bridge.status.calls.size <= 5 }
+
 spec fn command_sent(at: Int) -> Command { Bridge.send.calls[at].args.command }
 
 // The latest commands cleared the checksum, and then sent each of these writes once, in order,

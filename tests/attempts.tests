@@ -1,23 +1,8 @@
 // Each call, and the shutdown after it fails, gets exactly the panel's number of attempts.
-import displaybridge { Attempts, Bridge, Failure, Mode, Panel, Region, SimulatedBridge }
-import ./helpers { Loss, LossyLink, meter, running_panel, speckled }
+import displaybridge { Attempts, Bridge, Failure, Mode, Panel, SimulatedBridge }
+import ./helpers { Call, Loss, LossyLink, meter, perform, running_panel, speckled }
 
 with Bridge = SimulatedBridge.new(meter)
-
-const digit = Region { x: 1, y: 5, width: 2, height: 6 }
-
-type Call = switch_on | show | show_region | commit | sleep | status
-
-fn perform(call: Call, edit panel: Panel) {
-  match call {
-    :switch_on => panel.switch_on()
-    :show => panel.show(speckled(1))
-    :show_region => panel.show_region(speckled(1), digit)
-    :commit => panel.commit(panel.begin_update())
-    :sleep => panel.sleep()
-    :status => _ = panel.status()
-  }
-}
 
 // Every attempt begins by reading the status, so each of these spoils one.
 fn lose_statuses(count: Int) {

@@ -47,6 +47,19 @@ pub fn running_panel(attempts: Attempts = 3) -> Panel {
   panel
 }
 
+pub type Call = switch_on | show | show_region | commit | sleep | status
+
+pub fn perform(call: Call, edit panel: Panel) {
+  match call {
+    :switch_on => panel.switch_on()
+    :show => panel.show(speckled(1))
+    :show_region => panel.show_region(speckled(1), Region { x: 1, y: 5, width: 2, height: 6 })
+    :commit => panel.commit(panel.begin_update())
+    :sleep => panel.sleep()
+    :status => _ = panel.status()
+  }
+}
+
 // A lost request never reaches the bridge. After a lost reply, the bridge has done what was asked.
 pub type Loss = request | reply
 

@@ -1,8 +1,8 @@
 // After a cancel, Stet allows the shutdown 5 seconds, and the port allows each call one.
-import displaybridge { Bridge, Failure, SimulatedBridge }
+import displaybridge { Bridge, Failure, Panel, SimulatedBridge }
 import sim
 import tasks
-import ./helpers { DelayedLink, LossyLink, meter, running_panel, speckled }
+import ./helpers { Call, DelayedLink, Loss, LossyLink, meter, perform, running_panel, speckled }
 
 with Bridge = SimulatedBridge.new(meter)
 
@@ -35,4 +35,38 @@ test "a cancel on the slowest link hides a half-drawn picture, even if a call is
   }
 
   expect Bridge.mode != :on
+}
+
+// The speed of a link, and how far into a call the cancel comes, in tenths of the link's delay.
+type Timing { spare_ms: Int where 1 <= it <= 999, tenths: Int where 0 <= it <= 170 }
+
+// Makes a call that's canceled at this time, and returns its failure unless it finished first.
+fn perform_until_canceled(call: Call, edit panel: Panel, timing: Timing) -> Failure? {
+  delay = 1s - 1ms * timing.spare_ms
+  with Bridge = (DelayedLink { delay }) {
+    tasks.limit_waits(
+      delay * timing.tenths / 10,
+      () => perform(call, edit panel),
+    ) catch Failure(failure) {
+      return failure
+    }
+  }
+
+  none
+}
+
+test "on any link that answers in time, a canceled call leaves it asleep" (timing: Timing) {
+  sim.set_max_delay(0ms)
+  var panel = running_panel(attempts: each(1, 3))
+  failure = perform_until_canceled(each(Call.all), edit panel, timing) else return
+  expect failure.mode == :asleep and Bridge.mode == :asleep
+}
+
+test "on any link that loses one call, a canceled call leaves the display off" (timing: Timing) {
+  sim.set_max_delay(0ms)
+  var panel = running_panel(attempts: 2), link = LossyLink.new()
+  link.lose(timing.tenths / 10 + each(0..=5), each(Loss.all))
+  outcome = with Bridge = edit link { perform_until_canceled(each(Call.all), edit panel, timing) }
+  failure = outcome else return
+  expect Bridge.mode != :on and (failure.mode is none or failure.mode == Bridge.mode)
 }
