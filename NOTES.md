@@ -4,7 +4,7 @@
 - **What if the bridge falls asleep just as a command is on its way?** No driver can see that coming. This one reads the status before every command and takes that as the current mode. So a bridge that falls asleep between the read and the command rejects that one command, and the driver recovers.
 - **What's the known mode if the link is dead, or the bridge won't obey?** The driver can't put it to sleep then. Its failure gives the mode that the bridge last reported, or says that it's unknown, and the next call starts by asking again.
 - **What if damage leaves the checksum unchanged?** Rule 5 can only hold as far as the checksum shows damage, since the chip has no way to read pixels back. Flipping five bytes in a row by 41 06 71 db 01 gives the same CRC-32, and the drawing is reported as shown.
-- **How long may the shutdown take after a cancel?** Stet gives a package 5 seconds, and the shutdown makes six calls of up to a second each. On the slowest link the bridge is put to sleep, but there's no time to confirm it, so the failure says that its mode is unknown. If that link loses a call too, the display can stay on.
+- **What if the shutdown after a cancel runs out of time?** Stet gives a package 5 seconds, which is enough for the shutdown's five calls on any link. If a very slow link also loses one, the display still goes off, given two attempts, but the mode is reported as unknown. The task's other cleanups share those seconds, so a drawing that outlasts an `as_cleanup` gets no shutdown at all. Only the program can allow longer, as README.md shows.
 - **What are the chip's commands and bytes?** SPEC.md gives none, so the commands, the pages of eight rows and the CRC-32 are invented here. The driver stops at whole commands, and the program that uses it puts them on its serial link.
 
 ## What must always hold

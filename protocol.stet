@@ -22,12 +22,17 @@ fn confirm(mode: Mode) -> Status fails Problem {
   status
 }
 
-// Every command goes through here. The bridge can fall asleep by itself, so its mode is read each
-// time and never remembered. A write also says which address the bridge has to be holding, since
-// the checksum wouldn't show that good bytes had gone to the wrong place.
+// The bridge can fall asleep by itself, so its mode is read for each command and never remembered.
+// A write also says which address the bridge has to be holding, since the checksum wouldn't show
+// that good bytes had gone to the wrong place.
 fn send(command: Command, at: Address? = none) fails Problem {
   status = confirm(required_mode(command))
   if command is :write(_) and status.address != at { fail :wrong_address }
+  send_now(command)
+}
+
+// Sends a command that the status which has just been read permits.
+fn send_now(command: Command) fails Problem {
   match Bridge.send(command) {
     :accepted => {}
     :rejected => fail :rejected
@@ -41,13 +46,22 @@ fn power_up(from: Mode) fails Problem {
   if from != :on { send(:display_on) }
 }
 
+// Each status both confirms one step and chooses the next, since there's no time for a second.
 fn power_down() fails Problem {
   claim is_only_powering_down() and fits_in_cleanup()
 
-  from = read_status().mode
-  if from == :on { send(:display_off) }
-  if from != :asleep { send(:sleep) }
-  _ = confirm(:asleep)
+  var mode = read_status().mode
+  if mode == :on {
+    send_now(:display_off)
+    mode = read_status().mode
+  }
+
+  if mode == :awake {
+    send_now(:sleep)
+    mode = read_status().mode
+  }
+
+  if mode != :asleep { fail :unexpected_mode(mode) }
 }
 
 // Sends the writes to a bridge that's on, and checks that they arrived intact.

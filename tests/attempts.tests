@@ -46,8 +46,8 @@ test "a panel gets three attempts unless it's given a number" {
   expect panel.switch_on() fails Failure { problem: :no_answer, mode: some(:asleep) }
 }
 
-// Going from on to asleep takes two commands and four status reads.
-const calls_in_shutdown = 6
+// Going from on to asleep takes two commands and three status reads.
+const calls_in_shutdown = 5
 
 test "a half-drawn picture isn't left showing, whichever call of the shutdown is lost" {
   var panel = running_panel(attempts: 2), link = LossyLink.new()

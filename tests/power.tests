@@ -1,4 +1,4 @@
-import displaybridge { Address, Bridge, Command, Mode, Panel, SimulatedBridge, Status }
+import displaybridge { Address, Bridge, Command, Failure, Mode, Panel, SimulatedBridge, Status }
 import ./helpers { commands_sent, expect_wake_before_display_on, meter }
 
 with Bridge = SimulatedBridge.new(meter)
@@ -19,6 +19,27 @@ test "the display is switched off before the bridge sleeps" {
   panel.sleep()
   expect commands_sent(earlier) == [:display_off, :sleep]
   expect panel.status().mode == :asleep
+}
+
+test "sleep succeeds if the bridge falls asleep by itself partway" {
+  var panel = Panel.new(meter, attempts: 1)
+  panel.switch_on()
+  earlier = Bridge.send.calls.size
+  Bridge.fall_asleep_after_command(1)
+  panel.sleep()
+  expect commands_sent(earlier) == [:display_off] and Bridge.mode == :asleep
+}
+
+test "sleep fails if the bridge accepts a command and doesn't obey it" {
+  var panel = Panel.new(meter, attempts: 1)
+  panel.switch_on()
+  stuck_in = each(Mode.on, :awake)
+  if stuck_in == :awake { _ = Bridge.send(:display_off) }
+  for _ in 0..2 { Bridge.send.answer_next(:accepted) }  // For the call, and for its shutdown.
+  expect panel.sleep() fails Failure { problem: :unexpected_mode(found), mode }
+    and found == stuck_in
+    and mode == stuck_in
+  expect Bridge.rejected.is_empty()
 }
 
 test "the status is the bridge's own, and reading it sends no command" {

@@ -37,6 +37,18 @@ test "a cancel on the slowest link hides a half-drawn picture, even if a call is
   expect Bridge.mode != :on
 }
 
+test "the program can still put the panel to sleep once its time for cleanups is used up" {
+  var panel = running_panel()
+  with Bridge = slowest_link {
+    tasks.limit_waits(0s, () => {
+      expect as_cleanup(() => panel.show(speckled(1))) fails Failure { mode: none, .. }
+      tasks.uncanceled(30s, () => panel.sleep())
+    })
+  }
+
+  expect Bridge.mode == :asleep
+}
+
 // The speed of a link, and how far into a call the cancel comes, in tenths of the link's delay.
 type Timing { spare_ms: Int where 1 <= it <= 999, tenths: Int where 0 <= it <= 170 }
 
