@@ -49,6 +49,7 @@ fn power_up(from: Mode) fails Problem {
 // Each status both confirms one step and chooses the next, since there's no time for a second.
 fn power_down() fails Problem {
   claim is_only_powering_down() and fits_in_cleanup()
+  claim if fails { is_unanswered_or_disobeyed() }
 
   var mode = read_status().mode
   if mode == :on {

@@ -57,6 +57,14 @@ spec fn is_only_powering_down() -> Bool {
   every Bridge.send(command) returned _ { command is :display_off | :sleep }
 }
 
+// The last status went unanswered, or else the last command wasn't accepted or didn't take effect.
+spec fn is_unanswered_or_disobeyed() -> Bool {
+  Bridge.status called and not last Bridge.status returned :ok(_)
+    or Bridge.send called and not last Bridge.send returned :accepted
+    or last Bridge.send(command) returned :accepted
+      and (is_left_in(:on) or command is :sleep and is_left_in(:awake))
+}
+
 // After a cancel, Stet allows 5 seconds for cleaning up, and each call may take nearly one.
 spec fn fits_in_cleanup() -> Bool { Bridge.send.calls.size + Bridge.status.calls.size <= 5 }
 
