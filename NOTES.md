@@ -1,6 +1,9 @@
 # Notes
 
 ## Open questions
+- **Should the driver pause between attempts?** It doesn't, so if the provider answers `:link_down` at once, a dropout of 1 ms uses up every attempt and can leave a half-drawn picture showing, with the mode unknown. To pause, the package would need every program to grant it `tasks`. For now README.md asks the provider to wait.
+- **Should a deadline always be reported as `:canceled`?** One that passes in a call's last attempt, as it always does with `attempts: 1`, gives `:no_answer`, which blames a sound bridge. The panel is put to sleep either way. Telling the two apart would take that same grant, or one more call on a link that may be dead.
+- **Is a second enough for a whole page?** A write is never split, so at 9600 baud a frame that's 800 pixels wide is drawn, and one that's 1024 wide always fails with `:no_answer`. The alternative is an option for the longest write.
 - **What if the bridge falls asleep just as a command is on its way?** No driver can see that coming. This one reads the status before every command and takes that as the current mode. So a bridge that falls asleep between the read and the command rejects that one command, and the driver recovers.
 - **What's the known mode if the link is dead, or the bridge won't obey?** The driver can't put it to sleep then. Its failure gives the mode that the bridge last reported, or says that it's unknown, and the next call starts by asking again.
 - **What if damage leaves the checksum unchanged?** Rule 5 can only hold as far as the checksum shows damage, since the chip has no way to read pixels back. Flipping five bytes in a row by 41 06 71 db 01 gives the same CRC-32, and the drawing is reported as shown.
@@ -17,6 +20,6 @@
 
 ## Other rules
 - Every drawing clears the checksum first, so `status` gives that of the last drawing. After a region it's the region's, and after a `switch_on` that had nothing to restore it's 0.
-- An empty region is allowed, and writes nothing.
+- An empty region adds no writes. Like any other, it's refused if it lies past the panel's edge.
 - `attempts` applies separately to a call, to the shutdown after it fails, and to the last status if that fails too.
 - A call that's canceled isn't retried. A `status` that fails is an error like any other, so it too tries to put the panel to sleep.
