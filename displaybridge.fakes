@@ -13,16 +13,22 @@ pub shared type SimulatedBridge {
   pub readonly address: Address? = none,
   pub readonly checksum: u32 = 0,
   pub readonly rejected: List<Command> = [],  // Every command that it has rejected, in order.
+  pub readonly writes: List<TakenWrite> = [],  // Every write that it has taken, in order.
   pub is_connected: Bool = true,  // While this is false, every call returns `:link_down`.
+  pub longest_write: Size? = none,  // It rejects a write of more bytes than this.
   pixels: List<Bool>,  // Row by row.
 
   // Each planned fault is due when one of these counts reaches its number.
-  commands_received: Int = 0,
+  commands_sent: Int = 0,
   bytes_received: Int = 0,
   sleeps_after: Set<Int> = Set(),
   sleeps_during: Set<Int> = Set(),
+  lost_commands: Set<Int> = Set(),
+  lost_answers: Set<Int> = Set(),
   flips_by_byte: Map<Int, u8> = Map(),
 }
+
+pub data TakenWrite { address: Address, length: Size }
 
 // Counts from now, so 1 is the next.
 pub type Nth = Size where it >= 1
@@ -58,23 +64,30 @@ pub fn SimulatedBridge.fall_asleep(edit self) {
 
 // Falls asleep once it has handled the nth command, so that the next status says so.
 pub fn SimulatedBridge.fall_asleep_after_command(edit self, nth: Nth) {
-  @sleeps_after.add(@commands_received + nth)
+  @sleeps_after.add(@commands_sent + nth)
 }
 
 // Falls asleep just as the nth command arrives, too late for a status to give any warning.
 pub fn SimulatedBridge.fall_asleep_during_command(edit self, nth: Nth) {
-  @sleeps_during.add(@commands_received + nth)
+  @sleeps_during.add(@commands_sent + nth)
 }
+
+// Loses the nth command before it arrives. It still counts as a command for the other faults.
+pub fn SimulatedBridge.lose_command(edit self, nth: Nth) {
+  @lost_commands.add(@commands_sent + nth)
+}
+
+// Handles the nth command as usual, and then loses its answer.
+pub fn SimulatedBridge.lose_answer(edit self, nth: Nth) { @lost_answers.add(@commands_sent + nth) }
 
 pub SimulatedBridge is Bridge {
   fn send(edit self, command: Command) -> Bridge.send {
     if @is_link_down() { return :link_down }
-    @commands_received += 1
-    if @sleeps_during.has(@commands_received) { @fall_asleep() }
-    is_accepted = @accepts(command)
-    if is_accepted { @obey(command) } else { @rejected.push(command) }
-    if @sleeps_after.has(@commands_received) { @fall_asleep() }
-    if is_accepted { :accepted } else { :rejected }
+    @commands_sent += 1
+    if @sleeps_during.has(@commands_sent) { @fall_asleep() }
+    answer = if @lost_commands.has(@commands_sent) { :link_down } else { @handle(command) }
+    if @sleeps_after.has(@commands_sent) { @fall_asleep() }
+    if @lost_answers.has(@commands_sent) { :link_down } else { answer }
   }
 
   fn status(self) -> Bridge.status {
@@ -86,6 +99,16 @@ pub SimulatedBridge is Bridge {
 // Inside `simulate`, the link also drops out for single calls.
 fn SimulatedBridge.is_link_down(self) -> Bool { not @is_connected or sim.should_fail("link") }
 
+fn SimulatedBridge.handle(edit self, command: Command) -> Bridge.send {
+  if not @accepts(command) {
+    @rejected.push(command)
+    return :rejected
+  }
+
+  @obey(command)
+  :accepted
+}
+
 fn SimulatedBridge.accepts(self, command: Command) -> Bool {
   match command {
     :wake => @mode == :asleep
@@ -93,8 +116,10 @@ fn SimulatedBridge.accepts(self, command: Command) -> Bool {
     :display_off | :clear_checksum => @mode == :on
     :set_page(to) =>
       @mode == :on and to.page * 8 < @resolution.height and to.column < @resolution.width
-    :write(bytes) =>
-      @mode == :on and @address is some(to) and to.column + bytes.size <= @resolution.width
+    :write(bytes) => @mode == :on
+      and @address is some(to)
+      and to.column + bytes.size <= @resolution.width
+      and not (@longest_write is some(longest) and bytes.size > longest)
   }
 }
 
@@ -111,6 +136,7 @@ fn SimulatedBridge.obey(edit self, command: Command) {
     :set_page(address) => @address = address
     :write(bytes) => {
       address = @address.take() else panic("a write is only accepted with an address")
+      @writes.push(TakenWrite { address, length: bytes.size })
       for at, byte in bytes { @store(address, at, byte) }
     }
   }

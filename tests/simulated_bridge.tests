@@ -1,6 +1,7 @@
 // The simulated bridge by itself, with no driver.
 import crc
 import displaybridge { Address, Bridge, Command, Mode, Resolution, SimulatedBridge, Status }
+import displaybridge { TakenWrite }
 
 with Bridge = SimulatedBridge.new(Resolution { width: 3, height: 10 })
 
@@ -110,4 +111,49 @@ test "nothing gets through while it's disconnected" {
   Bridge.is_connected = false
   expect Bridge.send(:wake) == :link_down and Bridge.status() == :link_down
   expect Bridge.mode == :asleep
+}
+
+test "it lists the writes that it took, even from before a sleep" {
+  bring_to(:on)
+  lower = Address { page: 1, column: 2, rows: 0x03 }
+  send_all([:set_page(top_left), :write([1, 2, 3]), :set_page(lower), :write([1])])
+  expect Bridge.send(:write([1])) == :rejected
+  Bridge.fall_asleep()
+  expect Bridge.writes
+    == [TakenWrite { address: top_left, length: 3 }, TakenWrite { address: lower, length: 1 }]
+}
+
+test "it rejects a write that's longer than its longest" {
+  bring_to(:on)
+  Bridge.longest_write = 2
+  send_all([:set_page(top_left)])
+  expect Bridge.send(:write([1, 1, 1])) == :rejected
+  expect Bridge.writes.is_empty() and Bridge.checksum == 0 and not Bridge.screen().is_lit(0, 0)
+  send_all([:write([1, 1])])
+}
+
+test "a lost command does nothing, and still counts as a command" {
+  send_all([:wake])
+  Bridge.lose_command(2)
+  Bridge.lose_command(3)
+  send_all([:display_on])
+  for _ in 0..2 { expect Bridge.send(:display_off) == :link_down }
+  expect Bridge.mode == :on and Bridge.rejected.is_empty()
+  send_all([:display_off])
+}
+
+test "a command whose answer is lost is still obeyed, or rejected" {
+  send_all([:wake])
+  Bridge.lose_answer(1)
+  Bridge.lose_answer(2)
+  for _ in 0..2 { expect Bridge.send(:display_on) == :link_down }
+  expect Bridge.mode == :on and Bridge.rejected == [:display_on]
+  send_all([:display_off])
+}
+
+test "a sleep that's planned for a lost command still happens" {
+  bring_to(:on)
+  Bridge.lose_command(1)
+  Bridge.fall_asleep_after_command(1)
+  expect Bridge.send(:clear_checksum) == :link_down and Bridge.mode == :asleep
 }
