@@ -106,6 +106,19 @@ pub fn Panel.show(edit self, frame: Frame) fails Failure | WrongResolution uses 
   @draw(@picture.all_page_writes())
 }
 
+// Like `show`, but it only sends the columns that differ from the previous picture.
+pub fn Panel.show_changes(edit self, frame: Frame) fails Failure | WrongResolution uses Bridge {
+  claim if succeeds { is_left_in(:on) }
+  claim (fails WrongResolution) == (frame.resolution != @picture.resolution)
+  claim if frame.resolution == @picture.resolution { identical(@picture, frame) }
+  claim if succeeds { has_drawn(frame, old self) }
+
+  check_resolution(@picture.resolution, given: frame.resolution)
+  changes = frame.changes_from(@picture)
+  @picture = frame
+  @draw(changes)
+}
+
 // Switches the display off and puts the bridge to sleep.
 pub fn Panel.sleep(edit self) fails Failure uses Bridge {
   claim if succeeds { is_left_in(:asleep) }

@@ -1,4 +1,5 @@
 // A picture in the host's memory, laid out in pages as the bridge keeps it.
+import ./changes { changed_runs }
 import ./geometry { OutsidePanel, Region, Resolution, rows_per_page }
 import ./pages { Address, PageWrite, checksum_of, has_row, overlay, pixel_written, rows_between }
 
@@ -120,6 +121,22 @@ internal spec fn Frame.is_drawn_by(self, writes: [PageWrite]) -> Bool {
   every x: Int, y: Int {
     if @resolution.has_pixel(x, y) { pixel_written(writes, x, y) == some(@is_lit(x, y)) }
   }
+}
+
+// The writes that turn the earlier frame into this one, from the top down and then left to right.
+internal fn Frame.changes_from(self, earlier: Frame) -> List<PageWrite> {
+  require earlier.resolution == @resolution
+
+  var writes = List<PageWrite>()
+  whole = @resolution.whole()
+  for page in 0..@resolution.page_count() {
+    write = @page_write(whole, page)
+    for run in changed_runs(earlier.page_write(whole, page).bytes, write.bytes) {
+      writes.push(write.part(run.start, run.end))
+    }
+  }
+
+  writes
 }
 
 // The part of a region that lies in one page.

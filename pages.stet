@@ -34,6 +34,14 @@ pub spec fn PageWrite.lights(self, x: Int, y: Int) -> Bool {
   @covers(x, y) and has_row(@bytes[x - @address.column], y % 8)
 }
 
+// A write of just the bytes from `start` up to `end`, to the same places.
+pub fn PageWrite.part(self, start: Size, end: Size) -> PageWrite {
+  require start <= end <= @bytes.size
+
+  column = Size.of(@address.column + start) else panic("a write lies inside its panel")
+  PageWrite { address: Address { ..@address, column }, bytes: copy @bytes[start..end] }
+}
+
 // Whether these writes, made in order, leave this pixel lit. It's none if they don't touch it.
 pub spec fn pixel_written(writes: [PageWrite], x: Int, y: Int) -> Bool? {
   last = writes.last() else return none

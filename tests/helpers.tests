@@ -1,14 +1,25 @@
 import displaybridge { Attempts, Bridge, Command, Frame, Panel, Region, Resolution, Update }
+import displaybridge { TakenWrite }
 import random
 import tasks
 
 // Three pages, of which the last is only half visible.
 pub const meter = Resolution { width: 6, height: 20 }
 
+// Eight pages, which take 1,024 bytes.
+pub const wide_meter = Resolution { width: 128, height: 64 }
+
 // The commands that the bridge has been sent, after the first `skipped` of them.
 pub fn commands_sent(skipped: Size = 0) -> List<Command> {
   Bridge.send.calls[skipped..].map(call => call.args.command)
 }
+
+// The page, column and length of each write.
+pub fn spans_of(writes: [TakenWrite]) -> List<(Int, Int, Int)> {
+  writes.map(write => (write.address.page, write.address.column, write.length))
+}
+
+pub fn bytes_in(writes: [TakenWrite]) -> Int { writes.sum(write => write.length) }
 
 pub fn expect_wake_before_display_on() {
   expect before Bridge.send(command) {
@@ -47,12 +58,13 @@ pub fn running_panel(attempts: Attempts = 3) -> Panel {
   panel
 }
 
-pub type Call = switch_on | show | show_region | commit | sleep | status
+pub type Call = switch_on | show | show_changes | show_region | commit | sleep | status
 
 pub fn perform(call: Call, edit panel: Panel) {
   match call {
     :switch_on => panel.switch_on()
     :show => panel.show(speckled(1))
+    :show_changes => panel.show_changes(speckled(1))
     :show_region => panel.show_region(speckled(1), Region { x: 1, y: 5, width: 2, height: 6 })
     :commit => panel.commit(panel.begin_update())
     :sleep => panel.sleep()

@@ -19,6 +19,7 @@ type Call =
   | sleep
   | status
   | show(u8)
+  | show_changes(Patches)
   | show_region(u8, Corners)
   | commit(Patches)
   | cancel(Patches)
@@ -56,6 +57,15 @@ fn update_of(panel: Panel, patches: Patches) -> Update {
   update
 }
 
+fn with_patches(picture: Frame, patches: Patches) -> Frame {
+  var result = copy picture
+  for patch in patches {
+    result = patched(result, speckled(patch.seed), region_of(patch.corners))
+  }
+
+  result
+}
+
 // Makes the call on both the panel and the model, and returns its failure if it has one.
 fn perform(call: Call, edit panel: Panel, edit model: Frame) -> Failure? {
   {
@@ -67,15 +77,16 @@ fn perform(call: Call, edit panel: Panel, edit model: Frame) -> Failure? {
         model = speckled(seed)
         panel.show(speckled(seed))
       }
+      :show_changes(patches) => {
+        model = with_patches(model, patches)
+        panel.show_changes(model)
+      }
       :show_region(seed, corners) => {
         model = patched(model, speckled(seed), region_of(corners))
         panel.show_region(speckled(seed), region_of(corners))
       }
       :commit(patches) => {
-        for patch in patches {
-          model = patched(model, speckled(patch.seed), region_of(patch.corners))
-        }
-
+        model = with_patches(model, patches)
         panel.commit(update_of(panel, patches))
       }
       :cancel(patches) => update_of(panel, patches).cancel()
@@ -91,7 +102,7 @@ fn expect_done(call: Call, model: Frame) {
   match call {
     :sleep => expect Bridge.mode == :asleep
     :status | :cancel(_) => {}
-    :switch_on | :show(_) | :show_region(_, _) | :commit(_) =>
+    :switch_on | :show(_) | :show_changes(_) | :show_region(_, _) | :commit(_) =>
       expect Bridge.mode == :on and Bridge.screen() == model
   }
 }
@@ -162,9 +173,11 @@ test "whatever the link loses or delays, a call does its job or reports the true
     Patch { seed: 5, corners },
   ])
 
+  changes = Call.show_changes([Patch { seed: 6, corners }])
+
   // The port's contract rules out a late request, since a serial link keeps its order.
   simulate(except: [:late_request], () => {
-    for call in [Call.show(1), :show_region(2, corners), commit, :sleep, :switch_on] {
+    for call in [Call.show(1), :show_region(2, corners), commit, changes, :sleep, :switch_on] {
       if perform(call, edit panel, edit model) is some(failure) {
         expect failure.mode is none or failure.mode == Bridge.mode
       } else {
