@@ -5,7 +5,7 @@ pub module
 // A panic in the middle of a drawing would skip the recovery.
 must only panic explicitly
 
-part bridge, failures, protocol, recovery, rules, update
+part bridge, failures, pieces, protocol, recovery, rules, update
 
 import crc
 import ./frame
@@ -27,6 +27,7 @@ pub unique type Panel {
   // Whether the last drawing was confirmed. Until one is, the bridge could be holding anything.
   is_confirmed: Bool = false,
   attempts: Attempts,
+  longest_write: Length?,  // The most bytes in one write. With none, writes are sent whole.
 }
   claim every pub method {
     before Bridge.send(command) { is_permitted_now(command) }
@@ -70,15 +71,20 @@ pub unique type Panel {
     if fails Failure(failure) { is_shut_down_to(failure.mode) }
   }
 
-// Starts with a dark picture. It sends nothing, so it can't fail.
-pub fn Panel.new(resolution: Resolution, attempts: Attempts = 3) -> Panel {
+// Starts with a dark picture. It sends nothing, so it can't fail. With `longest_write`, every
+// drawing is sent in pieces of at most that many bytes.
+pub fn Panel.new(
+  resolution: Resolution,
+  attempts: Attempts = 3,
+  longest_write: Length? = none,
+) -> Panel {
   claim result.picture.resolution == resolution and not result.is_confirmed
-  claim result.attempts == attempts
+  claim result.attempts == attempts and result.longest_write == longest_write
   claim every x: Int, y: Int {
     if resolution.has_pixel(x, y) { not result.picture.is_lit(x, y) }
   }
 
-  Panel { picture: Frame.new(resolution), attempts }
+  Panel { picture: Frame.new(resolution), attempts, longest_write }
 }
 
 // Brings the bridge up from whichever mode it's in, and restores the picture if it was lost.
@@ -158,12 +164,19 @@ fn Panel.draw_once(edit self, changes: [PageWrite]) fails Problem {
   mode = read_status().mode
   power_up(mode)
   if was_confirmed and mode == :on {
-    transfer(changes)
+    @deliver(changes)
   } else {
-    transfer(@picture.all_page_writes())
+    @deliver(@picture.all_page_writes())
   }
 
   @is_confirmed = true
+}
+
+fn Panel.deliver(self, writes: [PageWrite]) fails Problem {
+  match @longest_write {
+    some(longest) => transfer_pieces(pages.pieces_of(writes, longest))
+    none => transfer(writes)
+  }
 }
 
 fn check_resolution(expected: Resolution, given: Resolution) fails WrongResolution {

@@ -1,6 +1,6 @@
 // Pixels in the form that the bridge takes them: a run of columns in one page.
 import crc
-import ./geometry { Resolution, rows_per_page }
+import ./geometry { Length, Resolution, rows_per_page }
 
 // Where a write goes. It starts at `column`, and changes only the page's rows whose bits are set in
 // `rows`. That lets a region start or end in the middle of a page.
@@ -40,6 +40,21 @@ pub fn PageWrite.part(self, start: Size, end: Size) -> PageWrite {
 
   column = Size.of(@address.column + start) else panic("a write lies inside its panel")
   PageWrite { address: Address { ..@address, column }, bytes: copy @bytes[start..end] }
+}
+
+// Cuts each write from its left into pieces of this many bytes, of which the last may be shorter.
+pub fn pieces_of(writes: [PageWrite], longest: Length) -> List<PageWrite> {
+  var pieces = List<PageWrite>()
+  for write in writes {
+    var start: Size = 0
+    while start < write.bytes.size {
+      end = min(start + longest, write.bytes.size)
+      pieces.push(write.part(start, end))
+      start = end
+    }
+  }
+
+  pieces
 }
 
 // Whether these writes, made in order, leave this pixel lit. It's none if they don't touch it.
