@@ -155,7 +155,7 @@ fn Panel.draw(edit self, changes: [PageWrite]) fails Failure {
   with_recovery(attempts, () => @draw_once(changes))
 }
 
-fn Panel.draw_once(edit self, changes: [PageWrite]) fails Problem {
+fn Panel.draw_once(edit self, changes: [PageWrite]) fails Problem | PieceFailure {
   claim identical(self, Panel { ..old self, is_confirmed: succeeds })
   claim if succeeds { last transfer(writes) returned _ and has_delivered(writes) }
   claim if succeeds { has_sent_all_or(changes, old self) }
@@ -172,9 +172,9 @@ fn Panel.draw_once(edit self, changes: [PageWrite]) fails Problem {
   @is_confirmed = true
 }
 
-fn Panel.deliver(self, writes: [PageWrite]) fails Problem {
+fn Panel.deliver(self, writes: [PageWrite]) fails Problem | PieceFailure {
   match @longest_write {
-    some(longest) => transfer_pieces(pages.pieces_of(writes, longest))
+    some(longest) => transfer_pieces(pages.pieces_of(writes, longest), @attempts)
     none => transfer(writes)
   }
 }

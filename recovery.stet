@@ -6,12 +6,18 @@ pub type Attempts = Size where it >= 1
 
 // Runs the work until it succeeds or the attempts run out. Every call that reaches the bridge goes
 // through here, so that none can fail and leave a half-drawn picture showing.
-fn with_recovery<R>(attempts: Attempts, work: fn() -> R fails Problem) -> R fails Failure {
+fn with_recovery<R>(attempts: Attempts, work: fn() -> R fails Problem | PieceFailure) -> R
+    fails Failure {
   // The work, and the shutdown after it fails, each get all of the attempts.
   claim every retry(allowed, _) failed _ { allowed == attempts }
   claim if fails { shut_down(attempts) called }
 
-  retry(attempts, work) catch problem {
+  retry(attempts, work) catch failure {
+    problem = match failure {
+      Problem(problem) => problem
+      PieceFailure(piece) => piece.problem
+    }
+
     fail Failure { problem, mode: as_cleanup(() => shut_down(attempts)) }
   }
 }
@@ -30,12 +36,14 @@ fn shut_down(attempts: Attempts) -> Mode? {
   :asleep
 }
 
-fn retry<R>(attempts: Attempts, work: fn() -> R fails Problem) -> R fails Problem {
+// A `PieceFailure` passes straight through, since that piece has had its own attempts.
+fn retry<R>(attempts: Attempts, work: fn() -> R fails Problem | PieceFailure) -> R
+    fails Problem | PieceFailure {
   // The first attempt is outside the loop, so that a proof can tell it from the retries.
-  var problem = { return work() } catch first { first }
+  var problem = { return work() } catch Problem(first) { first }
   for _ in 1..attempts {
     if problem is :canceled { break }
-    return work() catch next {
+    return work() catch Problem(next) {
       problem = next
       continue
     }

@@ -1,5 +1,5 @@
 import displaybridge { Attempts, Bridge, Command, Frame, Panel, Region, Resolution, Update }
-import displaybridge { TakenWrite }
+import displaybridge { Address, TakenWrite }
 import random
 import tasks
 
@@ -110,5 +110,20 @@ pub DelayedLink is Bridge {
 
   fn status(self) -> Bridge.status {
     if tasks.sleep(@delay) is :woke { Bridge.status() } else { :canceled }
+  }
+}
+
+// A link that replaces the first address that it carries.
+pub data GarbledOnce { address: Address? }
+
+pub GarbledOnce is Bridge {
+  forward status
+
+  fn send(edit self, command: Command) -> Bridge.send {
+    if command is :set_page(_) and @address.take() is some(garbled) {
+      return Bridge.send(:set_page(garbled))
+    }
+
+    Bridge.send(command)
   }
 }

@@ -1,6 +1,7 @@
 import displaybridge { Address, Bridge, Command, Failure, Frame, Panel, Region, SimulatedBridge }
 import displaybridge { Mismatch, Problem }
 import tasks
+import ./helpers { GarbledOnce }
 import ./helpers { expect_wake_before_display_on, meter, patched, running_panel, speckled }
 
 with Bridge = SimulatedBridge.new(meter)
@@ -117,21 +118,6 @@ test "pixels aren't written to an address that was damaged on its way" {
 
   // The retries draw the whole picture, whose first page does belong in that corner.
   expect Bridge.send.calls[earlier..].all(call => call.args.command is not :write([_, _]))
-}
-
-// A link that replaces the first address that it carries.
-type GarbledOnce { address: Address? }
-
-GarbledOnce is Bridge {
-  forward status
-
-  fn send(edit self, command: Command) -> Bridge.send {
-    if command is :set_page(_) and @address.take() is some(garbled) {
-      return Bridge.send(:set_page(garbled))
-    }
-
-    Bridge.send(command)
-  }
 }
 
 test "damage to any one part of an address is noticed, and the picture is drawn again" {

@@ -1,0 +1,216 @@
+// Drawing in pieces, when something goes wrong.
+import displaybridge { Address, Attempts, Bridge, Command, Failure, Frame, Panel, Region }
+import displaybridge { Resolution, SimulatedBridge }
+import sim
+import tasks
+import ./helpers { DelayedLink, GarbledOnce, Loss, LossyLink }
+import ./helpers { bytes_in, spans_of, speckled, wide_meter }
+
+with Bridge = SimulatedBridge.new(wide_meter)
+
+fn new_panel(attempts: Attempts = 3) -> Panel { Panel.new(wide_meter, attempts, longest_write: 32) }
+
+// A panel that has drawn a dark frame, in 32 writes.
+fn dark_panel(attempts: Attempts = 3) -> Panel {
+  var panel = new_panel(attempts)
+  panel.show(Frame.new(wide_meter))
+  panel
+}
+
+// Two pieces' worth of change from a dark frame.
+fn top_line() -> Frame {
+  var frame = Frame.new(wide_meter)
+  frame.fill(Region { x: 0, y: 0, width: 64, height: 1 })
+  frame
+}
+
+// On a bridge that's on, `clear_checksum` comes first, and then each piece's address and write.
+fn command_of_write(nth: Int) -> Int { 1 + 2 * nth }
+
+fn lose(nth_command: Int, loss: Loss) {
+  match loss {
+    :request => Bridge.lose_command(nth_command)
+    :reply => Bridge.lose_answer(nth_command)
+  }
+}
+
+test "each damaged byte costs one piece" {
+  for nth in [5, 100, 500, 900] { Bridge.corrupt_byte(nth) }
+  _ = dark_panel(attempts: each(2, 3))
+  expect Bridge.writes.size == 36 and bytes_in(Bridge.writes) == 1152
+  expect Bridge.screen() == Frame.new(wide_meter)
+}
+
+test "a piece that uses all of its attempts ends the call" {
+  var panel = new_panel()
+  frame = speckled(1, wide_meter)
+  for nth in [33, 65, 97] { Bridge.corrupt_byte(nth) }
+  expect panel.show(frame) fails Failure { problem: :wrong_checksum(_), mode: some(:asleep) }
+  expect bytes_in(Bridge.writes) == 128 and Bridge.mode == :asleep
+
+  panel.show_changes(frame)
+  expect bytes_in(Bridge.writes) == 128 + 1024 and Bridge.screen() == frame
+}
+
+test "a lost write is sent again just if it didn't arrive, though the checksum can't tell" {
+  var panel = new_panel(), frame = Frame.new(wide_meter)
+  frame.fill(wide_meter.whole())
+  panel.show(frame)
+
+  frame = Frame.new(wide_meter)
+  frame.fill(Region { x: 0, y: 0, width: 4, height: 8 })
+  lose(command_of_write(3), each(Loss.all))
+  panel.show(frame)
+  expect Bridge.writes[32..] == Bridge.writes[..32] and bytes_in(Bridge.writes[32..]) == 1024
+  expect Bridge.checksum == 0xffff_ffff and frame.checksum() == 0xffff_ffff
+  expect Bridge.screen() == frame
+}
+
+test "a bridge that falls asleep after a piece gets the whole picture" {
+  var panel = dark_panel()
+  Bridge.fall_asleep_after_command(command_of_write(1))
+  panel.show_changes(top_line())
+  expect bytes_in(Bridge.writes[32..]) == 1056 and Bridge.screen() == top_line()
+}
+
+test "a kiosk's panel is drawn over a link that damages one byte in 10,000" {
+  resolution = Resolution { width: 800, height: 480 }
+  with Bridge = SimulatedBridge.new(resolution) {
+    var panel = Panel.new(resolution, longest_write: 64)
+    for nth in 1..=20 { Bridge.corrupt_byte(nth * 10_000) }
+    frame = speckled(1, resolution)
+    panel.show(frame)
+    expect Bridge.screen() == frame and bytes_in(Bridge.writes) <= 48_256
+  }
+}
+
+// A drawing makes four calls before its first piece, and five for each piece.
+const calls_before_pieces = 4
+const calls_in_piece = 5
+
+test "any lost call in each piece costs no bytes, and leaves the checksum as it would be" {
+  var panel = dark_panel(attempts: 2), link = LossyLink.new()
+  (nth, loss) = (each(1..=calls_in_piece), each(Loss.all))
+  link.lose(calls_before_pieces + nth, loss)
+  link.lose(calls_before_pieces + 30 + nth, loss)
+  frame = speckled(1, wide_meter)
+  with Bridge = edit link { panel.show(frame) }
+  expect Bridge.writes[32..] == Bridge.writes[..32]
+  expect Bridge.screen() == frame and Bridge.checksum == frame.checksum()
+}
+
+test "a lost call before the first piece uses one of the call's attempts" {
+  var panel = dark_panel(attempts: 2), link = LossyLink.new()
+  link.lose(each(1..=calls_before_pieces), each(Loss.all))
+  Bridge.corrupt_byte(1)  // The piece still has both of its own.
+  with Bridge = edit link { panel.show_changes(top_line()) }
+  expect bytes_in(Bridge.writes[32..]) == 32 + 1024 and Bridge.screen() == top_line()
+}
+
+test "a wrong address costs no bytes" {
+  var panel = dark_panel(attempts: 2)
+  var link = GarbledOnce { address: Address { page: 3, column: 0, rows: 0xff } }
+  with Bridge = edit link { panel.show_changes(top_line()) }
+  expect spans_of(Bridge.writes[32..]) == [(0, 0, 32), (0, 32, 32)]
+  expect Bridge.screen() == top_line()
+}
+
+test "a rejected piece is tried as often as the panel says, and the call doesn't start over" {
+  attempts: Attempts = each(1, 2, 5)
+  var panel = new_panel(attempts)
+  Bridge.longest_write = 31
+  expect panel.show(top_line()) fails Failure { problem: :rejected, mode: some(:asleep) }
+  expect Bridge.rejected.size == attempts and Bridge.send(:clear_checksum).calls.size == 1
+}
+
+test "troubles of different kinds share a piece's attempts, and the last one is named" {
+  attempts: Attempts = each(2, 3, 4)
+  var panel = dark_panel(attempts)
+
+  // The address is lost. Then the write is damaged, and its answer is lost before that's found.
+  Bridge.lose_command(2)
+  Bridge.lose_answer(4)
+  Bridge.corrupt_byte(1)
+  if attempts == 4 {
+    panel.show_changes(top_line())
+    expect spans_of(Bridge.writes[32..]) == [(0, 0, 32), (0, 0, 32), (0, 32, 32)]
+    expect Bridge.screen() == top_line()
+  } else {
+    expect panel.show_changes(top_line()) fails Failure { problem, mode: some(:asleep) }
+      and if attempts == 2 { problem is :no_answer } else { problem is :wrong_checksum(_) }
+    expect bytes_in(Bridge.writes[32..]) == 32
+  }
+}
+
+test "each sleep uses one of the call's attempts" {
+  attempts: Attempts = each(1, 2, 3)
+  var panel = dark_panel(attempts)
+
+  // Each redraw wakes the bridge and switches it on, and then gets as far as its first write.
+  for nth in 0..attempts {
+    Bridge.fall_asleep_after_command(command_of_write(1) + 5 * nth)
+  }
+
+  expect panel.show_changes(top_line()) fails Failure {
+    problem: :unexpected_mode(:asleep),
+    mode: some(:asleep),
+  }
+
+  expect Bridge.writes[32..].size == attempts and Bridge.rejected.is_empty()
+}
+
+test "a command that's rejected for sleep starts the call over, even in a piece's last attempt" {
+  var panel = dark_panel(attempts: 2)
+  Bridge.corrupt_byte(1)
+  Bridge.fall_asleep_during_command(command_of_write(1) + each(1, 2))
+  panel.show_changes(top_line())
+  expect Bridge.screen() == top_line() and Bridge.rejected.size == 1
+}
+
+// A link that swallows the nth write, and gives its own answer.
+type SwallowedWrite { nth: Int, answer: Bridge.send }
+
+SwallowedWrite is Bridge {
+  forward status
+
+  fn send(edit self, command: Command) -> Bridge.send {
+    if command is :write(_) { @nth -= 1 }
+    if command is :write(_) and @nth == 0 { @answer } else { Bridge.send(command) }
+  }
+}
+
+test "a write that never arrived is sent again, whatever was answered" {
+  var panel = dark_panel(attempts: 2), frame = Frame.new(wide_meter)
+  panel.show(speckled(1, wide_meter))
+  frame.fill(Region { x: 0, y: 0, width: 4, height: 8 })  // From here on, the checksum is ffffffff.
+  var link = SwallowedWrite {
+    nth: each(1, 2, 32),
+    answer: each(:accepted, :rejected, :timed_out, :malformed, :cut_short(:accepted)),
+  }
+
+  with Bridge = edit link { panel.show(frame) }
+  expect Bridge.writes[64..] == Bridge.writes[..32] and Bridge.screen() == frame
+}
+
+test "a canceled piece isn't retried" {
+  var panel = dark_panel()
+  panel.switch_on()  // This leaves the checksum cleared, so the next command can be skipped.
+  Bridge.send.answer_next(:accepted)
+  Bridge.send.answer_next(:canceled)
+  expect panel.show(top_line()) fails Failure { problem: :canceled, mode: some(:asleep) }
+  expect Bridge.writes[32..].is_empty() and Bridge.mode == :asleep
+}
+
+test "a deadline in any call of a piece ends the drawing, and leaves the panel asleep" {
+  sim.set_max_delay(0ms)
+  var panel = dark_panel()
+  deadline = 5ms + 10ms * (calls_before_pieces + each(0..calls_in_piece))
+  with Bridge = (DelayedLink { delay: 10ms }) {
+    expect tasks.limit_waits(deadline, () => panel.show(top_line())) fails Failure {
+      problem: :canceled,
+      mode: some(:asleep),
+    }
+  }
+
+  expect Bridge.writes[32..].size <= 1 and Bridge.mode == :asleep
+}
