@@ -1,5 +1,5 @@
 // Each call, and the shutdown after it fails, gets exactly the panel's number of attempts.
-import displaybridge { Attempts, Bridge, Failure, Mode, Panel, SimulatedBridge }
+import displaybridge { Attempts, Bridge, Failure, Length, Mode, Panel, SimulatedBridge }
 import ./helpers { Call, Loss, LossyLink, meter, perform, running_panel, speckled }
 
 with Bridge = SimulatedBridge.new(meter)
@@ -11,7 +11,7 @@ fn lose_statuses(count: Int) {
 
 test "a call succeeds on its last attempt" {
   attempts: Attempts = each(1, 2, 5)
-  var panel = running_panel(attempts)
+  var panel = running_panel(attempts, longest_write: each<Length?>(none, 4))
   lose_statuses(attempts - 1)
   call = each(Call.all)
   perform(call, edit panel)
@@ -20,7 +20,7 @@ test "a call succeeds on its last attempt" {
 
 test "a call gives up after its last attempt, and the shutdown then gets as many" {
   attempts: Attempts = each(1, 2, 5)
-  var panel = running_panel(attempts)
+  var panel = running_panel(attempts, longest_write: each<Length?>(none, 4))
   lose_statuses(attempts + each(0, attempts - 1))
   expect perform(each(Call.all), edit panel) fails Failure {
     problem: :no_answer,

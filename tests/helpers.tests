@@ -1,5 +1,5 @@
 import displaybridge { Attempts, Bridge, Command, Frame, Panel, Region, Resolution, Update }
-import displaybridge { Address, TakenWrite }
+import displaybridge { Address, Length, TakenWrite }
 import random
 import tasks
 
@@ -52,8 +52,8 @@ pub fn add_or_panic(edit update: Update, frame: Frame, region: Region) {
 }
 
 // A panel that's on, and showing `speckled(0)`.
-pub fn running_panel(attempts: Attempts = 3) -> Panel {
-  var panel = Panel.new(meter, attempts)
+pub fn running_panel(attempts: Attempts = 3, longest_write: Length? = none) -> Panel {
+  var panel = Panel.new(meter, attempts, longest_write)
   panel.show(speckled(0))
   panel
 }

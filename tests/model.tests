@@ -1,5 +1,6 @@
 // Long mixes of calls and faults, checked against a frame that's drawn a pixel at a time.
-import displaybridge { Bridge, Failure, Frame, Panel, Region, SimulatedBridge, Update }
+import displaybridge { Attempts, Bridge, Failure, Frame, Length, Panel, Region, SimulatedBridge }
+import displaybridge { Update }
 import ./helpers { Loss, LossyLink, add_or_panic, expect_wake_before_display_on }
 import ./helpers { meter, patched, speckled }
 
@@ -27,6 +28,15 @@ type Call =
 type Fault = corrupt(Soon) | sleep_now | sleep_after(Soon) | sleep_during(Soon) | disconnect
 type Step { faults: List<Fault>, call: Call }
 type Steps = List<Step> where it.size <= 12
+
+// Runs a test without pieces, with the smallest, and with ones that don't divide a page evenly.
+fn each_longest_write() -> Length? { each<Length?>(none, 1, 4) }
+
+// A panel whose bridge rejects any write that's too long.
+fn new_panel(attempts: Attempts, longest_write: Length?) -> Panel {
+  Bridge.longest_write = longest_write
+  Panel.new(meter, attempts, longest_write)
+}
 
 fn region_of(corners: Corners) -> Region {
   Corners { left, right, top, bottom } = corners
@@ -108,7 +118,7 @@ fn expect_done(call: Call, model: Frame) {
 }
 
 test "whatever the bridge does, a call does its job or leaves a known mode" (steps: Steps) {
-  var panel = Panel.new(meter, attempts: 2), model = Frame.new(meter)
+  var panel = new_panel(attempts: 2, longest_write: each_longest_write()), model = Frame.new(meter)
   var faults = List<Fault>()
   for step in steps {
     Bridge.is_connected = true
@@ -137,7 +147,9 @@ type LossyStep { lost_calls: List<LostCall>, faults: List<Fault>, call: Call }
 type LossySteps = List<LossyStep> where it.size <= 12
 
 test "with lost calls as well, a call does its job or reports the true mode" (steps: LossySteps) {
-  var panel = Panel.new(meter, attempts: 2), model = Frame.new(meter), link = LossyLink.new()
+  var panel = new_panel(attempts: 2, longest_write: each_longest_write())
+  var model = Frame.new(meter)
+  var link = LossyLink.new()
   var mishaps = 0
   for step in steps {
     Bridge.is_connected = true
@@ -164,8 +176,8 @@ test "with lost calls as well, a call does its job or reports the true mode" (st
   expect_wake_before_display_on()
 }
 
-test "whatever the link loses or delays, a call does its job or reports the true mode" {
-  var panel = Panel.new(meter, attempts: each(1, 3)), model = Frame.new(meter)
+fn simulate_calls(attempts: Attempts, longest_write: Length?) {
+  var panel = new_panel(attempts, longest_write), model = Frame.new(meter)
   corners = Corners { left: 1, right: 3, top: 5, bottom: 11 }
   commit = Call.commit([
     Patch { seed: 3, corners: Corners { left: 0, right: 2, top: 0, bottom: 20 } },
@@ -189,4 +201,12 @@ test "whatever the link loses or delays, a call does its job or reports the true
   // Once the link is sound again, nothing that was asked for is missing.
   panel.switch_on()
   expect Bridge.screen() == model and Bridge.rejected.is_empty()
+}
+
+test "whatever the link loses or delays, a call does its job or reports the true mode" {
+  simulate_calls(attempts: each(1, 3), longest_write: none)
+}
+
+test "so does a call that draws in pieces" {
+  simulate_calls(attempts: each(1, 3), longest_write: 4)
 }

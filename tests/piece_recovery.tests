@@ -1,10 +1,10 @@
 // Drawing in pieces, when something goes wrong.
 import displaybridge { Address, Attempts, Bridge, Command, Failure, Frame, Panel, Region }
-import displaybridge { Resolution, SimulatedBridge }
+import displaybridge { Resolution, SimulatedBridge, TakenWrite }
 import sim
 import tasks
 import ./helpers { DelayedLink, GarbledOnce, Loss, LossyLink }
-import ./helpers { bytes_in, spans_of, speckled, wide_meter }
+import ./helpers { bytes_in, meter, spans_of, speckled, wide_meter }
 
 with Bridge = SimulatedBridge.new(wide_meter)
 
@@ -213,4 +213,54 @@ test "a deadline in any call of a piece ends the drawing, and leaves the panel a
   }
 
   expect Bridge.writes[32..].size <= 1 and Bridge.mode == :asleep
+}
+
+// Each of these falls within the pieces, or after them.
+type NthCommand = Int where 2 <= it <= 40
+type NthCall = Int where calls_before_pieces < it <= 100
+type NthByte = Int where 1 <= it <= 24
+type Trouble = lost_command(NthCommand, Loss) | lost_call(NthCall, Loss) | damaged_byte(NthByte)
+type Longest = Int where 1 <= it <= 6
+
+// With `is_stuck`, the bytes are ff ff ff ff and then zeros, which leave the checksum unchanged.
+test "given enough attempts, only a damaged piece is ever taken twice" (
+  troubles: List<Trouble>,
+  longest: Longest,
+  is_stuck: Bool,
+) {
+  with Bridge = SimulatedBridge.new(meter) {
+    var panel = Panel.new(meter, attempts: troubles.size + 1, longest_write: longest)
+    panel.show(speckled(0))
+    pieces = copy Bridge.writes
+
+    var frame = if is_stuck { Frame.new(meter) } else { speckled(1) }
+    frame.fill(Region { x: 0, y: 0, width: 4, height: 8 })
+    var link = LossyLink.new(), damaged = Set<Int>()
+    for trouble in troubles {
+      match trouble {
+        :lost_command(nth, :request) => Bridge.lose_command(nth)
+        :lost_command(nth, :reply) => Bridge.lose_answer(nth)
+        :lost_call(nth, loss) => link.lose(nth, loss)
+        :damaged_byte(nth) => {
+          Bridge.corrupt_byte(nth)
+          damaged.add(nth)
+        }
+      }
+    }
+
+    with Bridge = edit link { panel.show(frame) }
+
+    // Each piece is taken again and again, until none of its bytes is damaged.
+    var expected = List<TakenWrite>(), received = 0
+    for piece in pieces {
+      loop {
+        expected.push(piece)
+        received += piece.length
+        if not damaged.any(nth => received - piece.length < nth <= received) { break }
+      }
+    }
+
+    expect Bridge.writes == pieces + expected and Bridge.screen() == frame
+    expect expected != pieces or Bridge.checksum == frame.checksum()
+  }
 }

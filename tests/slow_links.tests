@@ -1,5 +1,5 @@
 // After a cancel, Stet allows the shutdown 5 seconds, and the port allows each call one.
-import displaybridge { Bridge, Failure, Panel, SimulatedBridge }
+import displaybridge { Bridge, Failure, Length, Panel, SimulatedBridge }
 import sim
 import tasks
 import ./helpers { Call, DelayedLink, Loss, LossyLink, meter, perform, running_panel, speckled }
@@ -69,14 +69,15 @@ fn perform_until_canceled(call: Call, edit panel: Panel, timing: Timing) -> Fail
 
 test "on any link that answers in time, a canceled call leaves it asleep" (timing: Timing) {
   sim.set_max_delay(0ms)
-  var panel = running_panel(attempts: each(1, 3))
+  var panel = running_panel(attempts: each(1, 3), longest_write: each<Length?>(none, 4))
   failure = perform_until_canceled(each(Call.all), edit panel, timing) else return
   expect failure.mode == :asleep and Bridge.mode == :asleep
 }
 
 test "on any link that loses one call, a canceled call leaves the display off" (timing: Timing) {
   sim.set_max_delay(0ms)
-  var panel = running_panel(attempts: 2), link = LossyLink.new()
+  var panel = running_panel(attempts: 2, longest_write: each<Length?>(none, 4))
+  var link = LossyLink.new()
   link.lose(timing.tenths / 10 + each(0..=5), each(Loss.all))
   outcome = with Bridge = edit link { perform_until_canceled(each(Call.all), edit panel, timing) }
   failure = outcome else return
