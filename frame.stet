@@ -127,13 +127,61 @@ internal spec fn Frame.is_drawn_by(self, writes: [PageWrite]) -> Bool {
 internal fn Frame.changes_from(self, earlier: Frame) -> List<PageWrite> {
   require earlier.resolution == @resolution
 
+  claim every write in result { write.is_inside(@resolution) }
+  claim @follows_from(earlier, result)
+
   var writes = List<PageWrite>()
-  whole = @resolution.whole()
   for page in 0..@resolution.page_count() {
-    write = @page_write(whole, page)
-    for run in changed_runs(earlier.page_write(whole, page).bytes, write.bytes) {
-      writes.push(write.part(run.start, run.end))
+    invariant every x: Int, y: Int {
+      if @resolution.has_pixel(x, y) {
+        (pixel_written(writes, x, y) else earlier.is_lit(x, y))
+          == if y / 8 < page { @is_lit(x, y) } else { earlier.is_lit(x, y) }
+      }
     }
+
+    added = @page_changes(earlier, page)
+    prove every x: Int, y: Int {
+      pixel_written(writes + added, x, y)
+        == (pixel_written(added, x, y) else pixel_written(writes, x, y))
+    } by {
+      pages.later_writes_win(writes, added, x, y)
+    }
+
+    writes.append(added)
+  }
+
+  writes
+}
+
+fn Frame.page_changes(self, earlier: Frame, page: Size) -> List<PageWrite> {
+  require earlier.resolution == @resolution, page < @resolution.page_count()
+
+  claim every write in result { write.is_inside(@resolution) }
+
+  // They give the page's pixels the values that they have here, and leave out none that differs.
+  claim every x: Int, y: Int {
+    if @resolution.has_pixel(x, y) {
+      match pixel_written(result, x, y) {
+        some(is_lit) => y / 8 == page and is_lit == @is_lit(x, y)
+        none => y / 8 != page or earlier.is_lit(x, y) == @is_lit(x, y)
+      }
+    }
+  }
+
+  whole = @resolution.whole()
+  (was, now) = (earlier.page_write(whole, page), @page_write(whole, page))
+  runs = changed_runs(was.bytes, now.bytes)
+  var writes = List<PageWrite>()
+  for at, run in runs {
+    invariant every x: Int, y: Int {
+      match pixel_written(writes, x, y) {
+        some(is_lit) => now.covers(x, y) and is_lit == now.lights(x, y)
+        none => not now.covers(x, y)
+          or every done in 0..at { not (runs[done].start <= x < runs[done].end) }
+      }
+    }
+
+    writes.push(now.part(run.start, run.end))
   }
 
   writes

@@ -38,23 +38,82 @@ pub spec fn PageWrite.lights(self, x: Int, y: Int) -> Bool {
 pub fn PageWrite.part(self, start: Size, end: Size) -> PageWrite {
   require start <= end <= @bytes.size
 
+  claim result.address.page == @address.page and result.address.rows == @address.rows
+  claim result.address.column == @address.column + start and result.bytes == @bytes[start..end]
+
   column = Size.of(@address.column + start) else panic("a write lies inside its panel")
   PageWrite { address: Address { ..@address, column }, bytes: copy @bytes[start..end] }
 }
 
 // Cuts each write from its left into pieces of this many bytes, of which the last may be shorter.
 pub fn pieces_of(writes: [PageWrite], longest: Length) -> List<PageWrite> {
-  var pieces = List<PageWrite>()
-  for write in writes {
-    var start: Size = 0
-    while start < write.bytes.size {
-      end = min(start + longest, write.bytes.size)
-      pieces.push(write.part(start, end))
-      start = end
+  claim every piece in result { 1 <= piece.bytes.size <= longest }
+  claim is_cut_from(result, writes)
+  claim every resolution: Resolution {
+    if every write in writes { write.is_inside(resolution) } {
+      every piece in result { piece.is_inside(resolution) }
     }
   }
 
+  var pieces = List<PageWrite>()
+  for at, write in writes {
+    invariant bytes_of(pieces) == bytes_of(writes[..at])
+    invariant every x: Int, y: Int {
+      pixel_written(pieces, x, y) == pixel_written(writes[..at], x, y)
+    }
+
+    added = write.cut(longest)
+    prove every x: Int, y: Int {
+      pixel_written(pieces + added, x, y)
+        == (pixel_written(added, x, y) else pixel_written(pieces, x, y))
+    } by {
+      later_writes_win(pieces, added, x, y)
+    }
+
+    pieces.append(added)
+  }
+
   pieces
+}
+
+fn PageWrite.cut(self, longest: Length) -> List<PageWrite> {
+  claim every piece in result { 1 <= piece.bytes.size <= longest }
+  claim every at in 0..result.size - 1 { result[at].bytes.size == longest }
+  claim every piece in result {
+    piece.address.page == @address.page
+      and piece.address.rows == @address.rows
+      and piece.address.column + piece.bytes.size <= @address.column + @bytes.size
+  }
+
+  claim bytes_of(result) == @bytes
+  claim every x: Int, y: Int {
+    pixel_written(result, x, y) == if @covers(x, y) { some(@lights(x, y)) } else { none }
+  }
+
+  var pieces = List<PageWrite>(), start: Size = 0
+  while start < @bytes.size {
+    invariant start <= @bytes.size and bytes_of(pieces) == @bytes[..start]
+    invariant every at, piece in pieces {
+      piece.bytes.size == longest or at == pieces.size - 1 and start == @bytes.size
+    }
+
+    invariant every x: Int, y: Int {
+      pixel_written(pieces, x, y)
+        == if @covers(x, y) and x < @address.column + start { some(@lights(x, y)) } else { none }
+    }
+
+    end = min(start + longest, @bytes.size)
+    pieces.push(@part(start, end))
+    start = end
+  }
+
+  pieces
+}
+
+// Whether the pieces carry the same bytes as the writes, and leave every pixel as those would.
+pub spec fn is_cut_from(pieces: [PageWrite], writes: [PageWrite]) -> Bool {
+  bytes_of(pieces) == bytes_of(writes)
+    and every x: Int, y: Int { pixel_written(pieces, x, y) == pixel_written(writes, x, y) }
 }
 
 // Whether these writes, made in order, leave this pixel lit. It's none if they don't touch it.
