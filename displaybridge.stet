@@ -37,6 +37,11 @@ pub unique type Panel {
     before Bridge.send(command) { stays_inside(command, (old self).picture.resolution) }
   }
 
+  claim every pub method {
+    before Bridge.send(command) { is_short_enough(command, (old self).longest_write) }
+  }
+
+  claim every pub method { @longest_write == (old self).longest_write }
   claim every pub method { @picture.resolution == (old self).picture.resolution }
 
   // Every call gets the panel's number of attempts, which never changes.
@@ -99,7 +104,7 @@ pub fn Panel.switch_on(edit self) fails Failure uses Bridge {
 // Draws a whole frame, and brings the bridge up first if it isn't on.
 pub fn Panel.show(edit self, frame: Frame) fails Failure | WrongResolution uses Bridge {
   claim if succeeds { is_left_in(:on) }
-  claim if succeeds {
+  claim if succeeds and (@longest_write is none or no_piece_was_damaged()) {
     last Bridge.status returned :ok(status) and status.checksum == frame.checksum()
   }
 
@@ -147,8 +152,12 @@ pub fn Panel.status(edit self) -> Status fails Failure uses Bridge {
 // is sent, unless the bridge may have lost the rest.
 fn Panel.draw(edit self, changes: [PageWrite]) fails Failure {
   claim identical(self, Panel { ..old self, is_confirmed: succeeds })
-  claim if succeeds { last transfer(writes) returned _ and has_delivered(writes) }
+  claim if succeeds {
+    last Panel.deliver(_, writes) returned _ and @has_delivered(writes)
+  }
+
   claim if succeeds { has_sent_all_or(changes, old self) }
+  claim after Panel.deliver returned _ { Bridge.send never called }
   claim with_recovery called
 
   attempts = @attempts
@@ -157,7 +166,10 @@ fn Panel.draw(edit self, changes: [PageWrite]) fails Failure {
 
 fn Panel.draw_once(edit self, changes: [PageWrite]) fails Problem | PieceFailure {
   claim identical(self, Panel { ..old self, is_confirmed: succeeds })
-  claim if succeeds { last transfer(writes) returned _ and has_delivered(writes) }
+  claim if succeeds {
+    last Panel.deliver(_, writes) returned _ and @has_delivered(writes)
+  }
+
   claim if succeeds { has_sent_all_or(changes, old self) }
 
   was_confirmed = replace(edit @is_confirmed, false)
@@ -172,7 +184,11 @@ fn Panel.draw_once(edit self, changes: [PageWrite]) fails Problem | PieceFailure
   @is_confirmed = true
 }
 
+// Sends the writes to a bridge that's on, in pieces if the panel has a longest write.
 fn Panel.deliver(self, writes: [PageWrite]) fails Problem | PieceFailure {
+  claim if succeeds { @has_delivered(writes) and @is_undisturbed(writes) }
+  claim before send_piece(_, attempts) { attempts == @attempts }
+
   match @longest_write {
     some(longest) => transfer_pieces(pages.pieces_of(writes, longest), @attempts)
     none => transfer(writes)

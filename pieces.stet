@@ -6,17 +6,80 @@ type PieceFailure { problem: Problem }
 
 // Like `transfer`, but trouble with one piece only costs that piece.
 fn transfer_pieces(pieces: [PageWrite], attempts: Attempts) fails Problem | PieceFailure {
+  // It sends nothing but the pieces, in order, and none until the one before it is confirmed.
+  claim never uses Bridge.send except [transfer, send_piece]
+  claim before transfer(writes) { writes.is_empty() and send_piece never called }
+  claim before send_piece(piece) {
+    send_piece never failed and pieces.get(send_piece.calls.size) == piece
+  }
+
+  claim if succeeds {
+    send_piece never failed and send_piece.calls.size == pieces.size
+  }
+
+  claim if succeeds { is_left_in(:on) and has_stayed_on() }
+  claim if succeeds and no_piece_was_damaged() {
+    last Bridge.status returned :ok(status) and status.checksum == expected_checksum(pieces)
+  }
+
   transfer([])  // This clears the checksum, and checks the bridge even if there are no pieces.
   var checksum: u32 = 0
-  for piece in pieces { send_piece(piece, attempts, edit checksum) }
+  for at, piece in pieces {
+    invariant send_piece never failed and send_piece.calls.size == at
+    invariant is_left_in(:on) and has_stayed_on()
+    invariant last Bridge.status returned :ok(status) and status.checksum == checksum
+    invariant if no_piece_was_damaged() { checksum == expected_checksum(pieces[..at]) }
+
+    proof crc.crc32_of_concatenation(0, pages.bytes_of(pieces[..at]), piece.bytes)
+    send_piece(piece, attempts, edit checksum)
+  }
 }
 
 // `checksum` follows the bridge's. It isn't cleared between pieces, so that it ends as it would
 // without them.
 fn send_piece(piece: PageWrite, attempts: Attempts, edit checksum: u32)
     fails Problem | PieceFailure {
+  claim before Bridge.send(command) { is_permitted_now(command) }
+
+  // It sends only this piece, and only writes while the bridge is holding the piece's address.
+  claim before Bridge.send(command) {
+    command == :set_page(piece.address)
+      or command == :write(piece.bytes)
+        and last Bridge.status returned :ok(status)
+        and status.address == piece.address
+  }
+
+  // The piece is confirmed by its CRC, on top of the earlier checksum or the one that damage left.
+  claim if succeeds { has_taken(piece, checksum) and has_stayed_on() }
+  claim if succeeds {
+    if no_piece_was_damaged() {
+      checksum == crc.crc32_of(old checksum, piece.bytes)
+    } else {
+      any settle failed :wrong_checksum(sums) {
+        checksum == crc.crc32_of(sums.reported, piece.bytes)
+      }
+    }
+  }
+
+  // Only a cancel or a change of mode stops it before it has used all of its attempts.
+  claim try_piece.calls.size <= attempts
+  claim if fails PieceFailure(_) { try_piece.calls.size == attempts }
+  claim if fails Problem(problem) { problem is :canceled | :unexpected_mode(_) }
+
   var is_in_doubt = false, attempt = 1
   loop {
+    invariant attempt <= attempts and try_piece.calls.size == attempt - 1
+    invariant has_stayed_on()
+    invariant if is_in_doubt {
+      last Bridge.send(command) returned _ and command == :write(piece.bytes)
+    }
+
+    invariant if no_piece_was_damaged() {
+      checksum == old checksum
+    } else {
+      any settle failed :wrong_checksum(sums) { checksum == sums.reported }
+    }
+
     return try_piece(piece, edit checksum, edit is_in_doubt) catch problem {
       if problem is :canceled | :unexpected_mode(_) { fail problem }
       if attempt == attempts { give_up_on_piece(problem) }
@@ -52,6 +115,18 @@ fn try_piece(piece: PageWrite, edit checksum: u32, edit is_in_doubt: Bool) fails
 
 // Asks whether the piece's write arrived, and fails if it was damaged.
 fn settle(piece: PageWrite, edit checksum: u32, edit is_in_doubt: Bool) -> Bool fails Problem {
+  // Pixels are only called damaged if the bridge's checksum isn't what it should be.
+  claim if fails :wrong_checksum(sums) {
+    last Bridge.status returned :ok(status)
+      and status.checksum == sums.reported
+      and status.checksum
+        != if status.address is none {
+          crc.crc32_of(old checksum, piece.bytes)
+        } else {
+          old checksum
+        }
+  }
+
   status = confirm(:on)
   is_in_doubt = false
 

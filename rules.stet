@@ -32,6 +32,10 @@ spec fn stays_inside(command: Command, resolution: Resolution) -> Bool {
   }
 }
 
+spec fn is_short_enough(command: Command, longest_write: Length?) -> Bool {
+  if command is :write(bytes) and longest_write is some(longest) { bytes.size <= longest }
+}
+
 // The last page may be only partly visible, so the address's rows matter as well as its page.
 spec fn has_rows_inside(address: Address, resolution: Resolution) -> Bool {
   address.page * 8 < resolution.height and every row in 0..8 {
@@ -95,20 +99,71 @@ spec fn is_undisturbed(writes: [PageWrite]) -> Bool {
     and every Bridge.status returned answer { answer is :ok(status) and status.mode == :on }
 }
 
-// The last transfer had the panel's whole picture, or else just these changes to a confirmed one.
+// Every status that was answered said that the bridge was on, and no command changed its mode.
+spec fn has_stayed_on() -> Bool {
+  every Bridge.status returned answer {
+    if answer is :ok(status) { status.mode == :on }
+  }
+    and every Bridge.send(command) returned _ {
+      command is :clear_checksum | :set_page(_) | :write(_)
+    }
+}
+
+spec fn no_piece_was_damaged() -> Bool {
+  every settle failed problem { problem is not :wrong_checksum(_) }
+}
+
+// The last command was this piece's write. The bridge then reported that it was on, that it had
+// used up its address, and that it had this checksum.
+spec fn has_taken(piece: PageWrite, checksum: u32) -> Bool {
+  last Bridge.send(command) returned _
+    and command == :write(piece.bytes)
+    and has_arrived_with(checksum)
+}
+
+spec fn has_arrived_with(checksum: u32) -> Bool {
+  is_left_in(:on)
+    and last Bridge.status returned :ok(status)
+    and status.address is none
+    and status.checksum == checksum
+}
+
+// The latest commands were a transfer of pieces that were cut from these writes. The claims of
+// `transfer_pieces` and `send_piece` say what it sent and checked.
+spec fn has_delivered_in_pieces(writes: [PageWrite]) -> Bool {
+  last transfer_pieces(pieces, _) returned _
+    and pages.is_cut_from(pieces, writes)
+    and is_left_in(:on)
+    and last Bridge.status returned :ok(status)
+    and (status.checksum == expected_checksum(writes) or not no_piece_was_damaged())
+}
+
+spec fn Panel.has_delivered(self, writes: [PageWrite]) -> Bool {
+  if @longest_write is none { has_delivered(writes) } else { has_delivered_in_pieces(writes) }
+}
+
+spec fn Panel.is_undisturbed(self, writes: [PageWrite]) -> Bool {
+  if @longest_write is none {
+    is_undisturbed(writes)
+  } else {
+    transfer_pieces.calls.size == 1 and has_stayed_on()
+  }
+}
+
+// The last delivery had the panel's whole picture, or else just these changes to a confirmed one.
 spec fn has_sent_all_or(changes: [PageWrite], panel: Panel) -> Bool {
-  last transfer(writes) returned _
+  last Panel.deliver(_, writes) returned _
     and (panel.picture.is_drawn_by(writes)
-      or panel.is_confirmed and is_undisturbed(writes) and writes == changes)
+      or panel.is_confirmed and panel.is_undisturbed(writes) and writes == changes)
 }
 
 // What was delivered leaves the screen showing this picture. Either it has every pixel, or the
 // bridge still held the earlier picture, and it has every pixel that differs.
 spec fn has_drawn(picture: Frame, earlier: Panel) -> Bool {
-  last transfer(writes) returned _
-    and has_delivered(writes)
+  last Panel.deliver(_, writes) returned _
+    and earlier.has_delivered(writes)
     and (picture.is_drawn_by(writes)
       or earlier.is_confirmed
-        and is_undisturbed(writes)
+        and earlier.is_undisturbed(writes)
         and picture.follows_from(earlier.picture, writes))
 }
