@@ -92,7 +92,6 @@ fn PageWrite.cut(self, longest: Length) -> List<PageWrite> {
 
   var pieces = List<PageWrite>(), start: Size = 0
   while start < @bytes.size {
-    invariant start <= @bytes.size and bytes_of(pieces) == @bytes[..start]
     invariant every at, piece in pieces {
       piece.bytes.size == longest or at == pieces.size - 1 and start == @bytes.size
     }

@@ -115,16 +115,13 @@ fn try_piece(piece: PageWrite, edit checksum: u32, edit is_in_doubt: Bool) fails
 
 // Asks whether the piece's write arrived, and fails if it was damaged.
 fn settle(piece: PageWrite, edit checksum: u32, edit is_in_doubt: Bool) -> Bool fails Problem {
+  spec with_piece = crc.crc32_of(old checksum, piece.bytes)
+
   // Pixels are only called damaged if the bridge's checksum isn't what it should be.
   claim if fails :wrong_checksum(sums) {
     last Bridge.status returned :ok(status)
       and status.checksum == sums.reported
-      and status.checksum
-        != if status.address is none {
-          crc.crc32_of(old checksum, piece.bytes)
-        } else {
-          old checksum
-        }
+      and status.checksum != if status.address is none { with_piece } else { old checksum }
   }
 
   status = confirm(:on)

@@ -101,11 +101,9 @@ spec fn is_undisturbed(writes: [PageWrite]) -> Bool {
 
 // Every status that was answered said that the bridge was on, and no command changed its mode.
 spec fn has_stayed_on() -> Bool {
-  every Bridge.status returned answer {
-    if answer is :ok(status) { status.mode == :on }
-  }
-    and every Bridge.send(command) returned _ {
-      command is :clear_checksum | :set_page(_) | :write(_)
+  every Bridge.send(command) returned _ { command is :clear_checksum | :set_page(_) | :write(_) }
+    and every Bridge.status returned answer {
+      if answer is :ok(status) { status.mode == :on }
     }
 }
 
@@ -118,11 +116,7 @@ spec fn no_piece_was_damaged() -> Bool {
 spec fn has_taken(piece: PageWrite, checksum: u32) -> Bool {
   last Bridge.send(command) returned _
     and command == :write(piece.bytes)
-    and has_arrived_with(checksum)
-}
-
-spec fn has_arrived_with(checksum: u32) -> Bool {
-  is_left_in(:on)
+    and is_left_in(:on)
     and last Bridge.status returned :ok(status)
     and status.address is none
     and status.checksum == checksum
@@ -138,6 +132,7 @@ spec fn has_delivered_in_pieces(writes: [PageWrite]) -> Bool {
     and (status.checksum == expected_checksum(writes) or not no_piece_was_damaged())
 }
 
+// These two say what fits the way that the panel draws, whole or in pieces.
 spec fn Panel.has_delivered(self, writes: [PageWrite]) -> Bool {
   if @longest_write is none { has_delivered(writes) } else { has_delivered_in_pieces(writes) }
 }
