@@ -192,6 +192,39 @@ test "a write that never arrived is sent again, whatever was answered" {
   expect Bridge.writes[64..] == Bridge.writes[..32] and Bridge.screen() == frame
 }
 
+// A bridge that rejects the second write, and drops its address as it does.
+type ForgetfulBridge { writes: Int = 0 }
+
+ForgetfulBridge is Bridge {
+  forward status
+
+  fn send(edit self, command: Command) -> Bridge.send {
+    if command is :write(_) { @writes += 1 }
+    if command is not :write(_) or @writes != 2 { return Bridge.send(command) }
+    for step in [Command.display_off, :display_on] { _ = Bridge.send(step) }
+    :rejected
+  }
+}
+
+test "a rejected write is sent again, even if its address is gone and the checksum fits" {
+  var panel = dark_panel(attempts: 2), frame = Frame.new(wide_meter), link = ForgetfulBridge {}
+  panel.show(speckled(1, wide_meter))
+  frame.fill(Region { x: 0, y: 0, width: 4, height: 8 })
+  with Bridge = edit link { panel.show(frame) }
+  expect Bridge.screen() == frame
+}
+
+test "a piece's last rejection ends the call, even if the status after it is lost" {
+  var panel = dark_panel(attempts: 2), link = LossyLink.new()
+  Bridge.longest_write = 31
+  link.lose(calls_before_pieces + 2 * (calls_in_piece - 1) + 1, :request)
+  with Bridge = edit link {
+    expect panel.show(top_line()) fails Failure { problem: :rejected, mode: some(:asleep) }
+  }
+
+  expect Bridge.rejected.size == 2
+}
+
 test "a canceled piece isn't retried" {
   var panel = dark_panel()
   panel.switch_on()  // This leaves the checksum cleared, so the next command can be skipped.
