@@ -26,9 +26,9 @@ These hold for every call, with or without pieces.
 - It sends the whole picture wherever a region would: on the first drawing, and after a sleep or a failed drawing.
 
 ### Pieces
-- With `longest_write`, each write of every drawing is cut from its left into pieces of that size, and the last may be shorter. Each is confirmed by the checksum before the next is sent.
-- While the bridge stays on, a damaged byte, a lost call, a rejected command or a wrong address uses one of that piece's attempts, and the piece is tried again at once. One that arrived intact isn't sent again, even if its answer was lost.
-- Each trouble counts. So a write that's damaged and also loses its answer uses two attempts, and a lost answer in the last attempt fails the call even though the piece arrived.
+- Each write is cut from its left into pieces of `longest_write` bytes, and the last may be shorter.
+- A piece that meets trouble is tried again at once. One that arrived intact isn't sent again, even if its answer was lost.
+- Each trouble uses one of the piece's attempts. So a write that's damaged and also loses its answer uses two attempts, and a lost answer in the last attempt fails the call even though the piece arrived.
 - If a piece uses all of its attempts, the call gives up without starting over, and names the last problem.
 - Finding the bridge no longer on, or trouble before the first piece, uses one of the call's own attempts, and the whole picture is redrawn in pieces. That includes a command that was rejected because the bridge fell asleep, even in a piece's last attempt.
 - A write that the bridge accepts without using up its address counts as rejected.
