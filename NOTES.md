@@ -1,18 +1,19 @@
 # Notes
 
 ## Open questions
-None. The owner has settled the earlier ones, which are now the stated limits below.
+- **Is `frame.checksum(panel.mounting)` the right way to get a frame's checksum on an upside-down panel?** SPEC.md says that the driver's checksum for a frame equals the bridge's, and the ticket on upside-down panels doesn't mention checksums. The bridge sums the turned bytes, and a frame doesn't know which panel it's for, so the call takes the mounting to keep rule 5. A plain `frame.checksum()` still means an upright panel, so a program that compares it with `status` has to add the argument. The driver's own check of each drawing needs nothing.
 
 ## What must always hold
-These hold for every call, with or without pieces.
+These hold for every call, with or without pieces, and whichever way up the panel is mounted.
 1. The bridge is never sent a command that its mode forbids.
 2. The display is never switched on before the bridge has been woken.
 3. Nothing is ever written outside the panel.
 4. Updating a region changes every pixel in it, and no other.
-5. If no byte was corrupted, the driver's checksum for a frame is the one that the bridge reports. A picture that arrived damaged is never reported as shown.
+5. If no byte was corrupted, the driver's checksum for a frame, given the panel's mounting, is the one that the bridge reports. A picture that arrived damaged is never reported as shown.
 6. After any error, the panel is left in a known mode.
-7. When a drawing succeeds, the screen shows exactly the picture, however little was sent, as far as the checksum can show damage.
+7. When a drawing succeeds, someone looking at the panel sees exactly the picture, the right way up, however little was sent, as far as the checksum can show damage.
 8. If the panel was given a `longest_write`, no write is ever longer.
+9. Unless a panel was made as upside down, nothing that it sends is turned.
 
 ## Other rules
 - Every drawing clears the checksum first, so `status` gives that of the last drawing. After a region or `show_changes` it's that of the bytes sent, and if there was nothing to send it's 0.
@@ -34,7 +35,14 @@ These hold for every call, with or without pieces.
 - A write that the bridge accepts without using up its address counts as rejected.
 - If no byte was damaged, the checksum ends as it would without pieces, even if calls were lost. After a damaged byte it also covers the damaged piece.
 
+### Upside-down panels
+- The frame's pixel (x, y) goes to the bridge's pixel (width - 1 - x, height - 1 - y). Frames, the panel's picture and the region in a refusal stay the way up that the program gave them.
+- The rules for writes, changes and pieces are in the bridge's own pages and columns. So if the height isn't a multiple of 8, the bridge's partly visible last page holds the frame's top rows, and a region may take a different number of writes than it would upright.
+- An update's regions go in the order that they were added, each from the bridge's top page down, with the pixels that it had when it was added.
+- An update is turned by the panel that commits it, whichever panel opened it.
+
 ### The simulated bridge
+- It doesn't know how it's mounted. Its screen and its writes are in the bridge's own coordinates.
 - Its faults share one count of commands, which includes those that it's told to lose. A lost command or answer is reported as `:link_down`.
 - The bytes of a write that's rejected, or lost before it arrives, aren't counted for `corrupt_byte`.
 
