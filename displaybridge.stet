@@ -12,6 +12,8 @@ import ./frame
 import ./geometry
 import ./pages { PageWrite, pixel_written }
 
+pub type Mounting = geometry.Mounting
+
 pub type Address = pages.Address
 pub type Frame = frame.Frame
 pub type Length = geometry.Length
@@ -114,7 +116,7 @@ pub fn Panel.show(edit self, frame: Frame) fails Failure | WrongResolution uses 
 
   check_resolution(@picture.resolution, given: frame.resolution)
   @picture = frame
-  @draw(@picture.all_page_writes())
+  @draw(@picture.all_page_writes(:upright))
 }
 
 // Like `show`, but it only sends the columns that differ from the previous picture.
@@ -125,7 +127,7 @@ pub fn Panel.show_changes(edit self, frame: Frame) fails Failure | WrongResoluti
   claim if succeeds { has_drawn(frame, old self) }
 
   check_resolution(@picture.resolution, given: frame.resolution)
-  changes = frame.changes_from(@picture)
+  changes = frame.changes_from(@picture, :upright)
   @picture = frame
   @draw(changes)
 }
@@ -178,7 +180,7 @@ fn Panel.draw_once(edit self, changes: [PageWrite]) fails Problem | PieceFailure
   if was_confirmed and mode == :on {
     @deliver(changes)
   } else {
-    @deliver(@picture.all_page_writes())
+    @deliver(@picture.all_page_writes(:upright))
   }
 
   @is_confirmed = true

@@ -1,7 +1,8 @@
 // A picture in the host's memory, laid out in pages as the bridge keeps it.
 import ./changes { changed_runs }
-import ./geometry { OutsidePanel, Region, Resolution, rows_per_page }
+import ./geometry { Mounting, OutsidePanel, Region, Resolution, rows_per_page }
 import ./pages { Address, PageWrite, checksum_of, has_row, overlay, pixel_written, rows_between }
+import ./pages { rows_upward }
 
 pub type Frame { pub readonly resolution: Resolution, pages: List<List<u8>> }
   claim @pages.size == @resolution.page_count()
@@ -22,6 +23,15 @@ pub fn Frame.is_lit(self, x: Int, y: Int) -> Bool {
   require @resolution.has_pixel(x, y)
 
   has_row(@pages[y / rows_per_page][x], y % rows_per_page)
+}
+
+// Whether the bridge has to light its own pixel (x, y) for a viewer to see this frame.
+internal spec fn Frame.is_lit_on_bridge(self, x: Int, y: Int, mounting: Mounting) -> Bool {
+  Resolution { width, height } = @resolution
+  @resolution.has_pixel(x, y) and match mounting {
+    :upright => @is_lit(x, y)
+    :upside_down => @is_lit(width - 1 - x, height - 1 - y)
+  }
 }
 
 pub fn Frame.set(edit self, x: Int, y: Int, is_lit: Bool = true) {
@@ -68,78 +78,91 @@ pub fn Frame.fill(edit self, region: Region, is_lit: Bool = true) fails OutsideP
   }
 }
 
-// Splits a region into one write for each page that it touches, from the top down.
-internal fn Frame.page_writes(self, region: Region) -> List<PageWrite> {
+// Splits a region into one write for each of the bridge's pages that it touches, from the top down.
+internal fn Frame.page_writes(self, region: Region, mounting: Mounting) -> List<PageWrite> {
   require @resolution.has_region(region)
+
+  spec target = @resolution.on_bridge(region, mounting)
 
   claim every write in result { write.is_inside(@resolution) }
 
   // No write touches a pixel outside the region.
   claim every write in result {
     every x: Int, y: Int {
-      if write.covers(x, y) { region.has_pixel(x, y) }
+      if write.covers(x, y) { target.has_pixel(x, y) }
     }
   }
 
   // Each pixel of the region is in the write for its page, with the value that it has here.
   claim every x: Int, y: Int {
-    if region.has_pixel(x, y) {
-      at = y / 8 - region.y / 8
-      at < result.size and result[at].covers(x, y) and result[at].lights(x, y) == @is_lit(x, y)
+    if target.has_pixel(x, y) {
+      at = y / 8 - target.y / 8
+      at < result.size
+        and result[at].covers(x, y)
+        and result[at].lights(x, y) == @is_lit_on_bridge(x, y, mounting)
     }
   }
 
   // No page is written twice.
-  claim every at, write in result { write.address.page == region.y / 8 + at }
+  claim every at, write in result { write.address.page == target.y / 8 + at }
 
   // So together they copy the region, and nothing else.
   claim every x: Int, y: Int {
-    pixel_written(result, x, y) == if region.has_pixel(x, y) { some(@is_lit(x, y)) } else { none }
+    pixel_written(result, x, y)
+      == if target.has_pixel(x, y) { some(@is_lit_on_bridge(x, y, mounting)) } else { none }
   } by {
-    pages.only_write_wins(result, y / 8 - region.y / 8, x, y)
+    pages.only_write_wins(result, y / 8 - target.y / 8, x, y)
   }
 
   var writes = List<PageWrite>()
   if region.width == 0 or region.height == 0 { return writes }
-  last_row = region.y + region.height - 1
-  for page in region.y / rows_per_page..last_row / rows_per_page + 1 {
-    writes.push(@page_write(region, page))
+  placed = @resolution.on_bridge(region, mounting)
+  last_row = placed.y + placed.height - 1
+  for page in placed.y / rows_per_page..last_row / rows_per_page + 1 {
+    writes.push(@page_write(placed, page, mounting))
   }
 
   writes
 }
 
-internal fn Frame.all_page_writes(self) -> List<PageWrite> {
+internal fn Frame.all_page_writes(self, mounting: Mounting) -> List<PageWrite> {
   claim every write in result { write.is_inside(@resolution) }
-  claim @is_drawn_by(result)
+  claim @is_drawn_by(result, mounting)
 
-  @page_writes(@resolution.whole())
+  @page_writes(@resolution.whole(), mounting)
 }
 
 // Whether these writes leave a panel showing this frame, whatever it showed before.
-internal spec fn Frame.is_drawn_by(self, writes: [PageWrite]) -> Bool {
+internal spec fn Frame.is_drawn_by(self, writes: [PageWrite], mounting: Mounting) -> Bool {
   every x: Int, y: Int {
-    if @resolution.has_pixel(x, y) { pixel_written(writes, x, y) == some(@is_lit(x, y)) }
+    if @resolution.has_pixel(x, y) {
+      pixel_written(writes, x, y) == some(@is_lit_on_bridge(x, y, mounting))
+    }
   }
 }
 
-// The writes that turn the earlier frame into this one, from the top down and then left to right.
-internal fn Frame.changes_from(self, earlier: Frame) -> List<PageWrite> {
+// The writes that turn the earlier frame into this one, from the bridge's top page down and then
+// from its left.
+internal fn Frame.changes_from(self, earlier: Frame, mounting: Mounting) -> List<PageWrite> {
   require earlier.resolution == @resolution
 
   claim every write in result { write.is_inside(@resolution) }
-  claim @follows_from(earlier, result)
+  claim @follows_from(earlier, result, mounting)
 
   var writes = List<PageWrite>()
   for page in 0..@resolution.page_count() {
     invariant every x: Int, y: Int {
       if @resolution.has_pixel(x, y) {
-        (pixel_written(writes, x, y) else earlier.is_lit(x, y))
-          == if y / 8 < page { @is_lit(x, y) } else { earlier.is_lit(x, y) }
+        (pixel_written(writes, x, y) else earlier.is_lit_on_bridge(x, y, mounting))
+          == if y / 8 < page {
+            @is_lit_on_bridge(x, y, mounting)
+          } else {
+            earlier.is_lit_on_bridge(x, y, mounting)
+          }
       }
     }
 
-    added = @page_changes(earlier, page)
+    added = @page_changes(earlier, page, mounting)
     prove every x: Int, y: Int {
       pixel_written(writes + added, x, y)
         == (pixel_written(added, x, y) else pixel_written(writes, x, y))
@@ -153,7 +176,7 @@ internal fn Frame.changes_from(self, earlier: Frame) -> List<PageWrite> {
   writes
 }
 
-fn Frame.page_changes(self, earlier: Frame, page: Size) -> List<PageWrite> {
+fn Frame.page_changes(self, earlier: Frame, page: Size, mounting: Mounting) -> List<PageWrite> {
   require earlier.resolution == @resolution, page < @resolution.page_count()
 
   claim every write in result { write.is_inside(@resolution) }
@@ -162,14 +185,15 @@ fn Frame.page_changes(self, earlier: Frame, page: Size) -> List<PageWrite> {
   claim every x: Int, y: Int {
     if @resolution.has_pixel(x, y) {
       match pixel_written(result, x, y) {
-        some(is_lit) => y / 8 == page and is_lit == @is_lit(x, y)
-        none => y / 8 != page or earlier.is_lit(x, y) == @is_lit(x, y)
+        some(is_lit) => y / 8 == page and is_lit == @is_lit_on_bridge(x, y, mounting)
+        none => y / 8 != page
+          or earlier.is_lit_on_bridge(x, y, mounting) == @is_lit_on_bridge(x, y, mounting)
       }
     }
   }
 
   whole = @resolution.whole()
-  (was, now) = (earlier.page_write(whole, page), @page_write(whole, page))
+  (was, now) = (earlier.page_write(whole, page, mounting), @page_write(whole, page, mounting))
   runs = changed_runs(was.bytes, now.bytes)
   var writes = List<PageWrite>()
   for at, run in runs {
@@ -187,8 +211,8 @@ fn Frame.page_changes(self, earlier: Frame, page: Size) -> List<PageWrite> {
   writes
 }
 
-// The part of a region that lies in one page.
-fn Frame.page_write(self, region: Region, page: Size) -> PageWrite {
+// The part of a region that lies in one page. Both are in the bridge's coordinates.
+fn Frame.page_write(self, region: Region, page: Size, mounting: Mounting) -> PageWrite {
   require @resolution.has_region(region), page < @resolution.page_count()
 
   claim result.address.page == page and result.address.column == region.x
@@ -202,15 +226,34 @@ fn Frame.page_write(self, region: Region, page: Size) -> PageWrite {
   }
 
   claim every x: Int, y: Int {
-    if result.covers(x, y) { result.lights(x, y) == @is_lit(x, y) }
+    if result.covers(x, y) { result.lights(x, y) == @is_lit_on_bridge(x, y, mounting) }
   }
 
   top = region.y - page * rows_per_page
   rows = rows_between(top, top + region.height)
-  PageWrite {
-    address: Address { page, column: region.x, rows },
-    bytes: @pages[page][region.x..region.x + region.width].map(byte => byte & rows),
+  bytes = match mounting {
+    :upright => @pages[page][region.x..region.x + region.width].map(byte => byte & rows)
+    :upside_down => List.filled_by(region.width, at => @turned_byte(page, region.x + at) & rows)
   }
+
+  PageWrite { address: Address { page, column: region.x, rows }, bytes }
+}
+
+// One column of a page of an upside-down panel. Unless the height is a multiple of 8, its rows come
+// from two of the frame's pages.
+fn Frame.turned_byte(self, page: Size, column: Int) -> u8 {
+  require page < @resolution.page_count(), 0 <= column < @resolution.width
+
+  claim every row in 0..8 {
+    if page * 8 + row < @resolution.height {
+      has_row(result, row) == @is_lit_on_bridge(column, page * 8 + row, :upside_down)
+    }
+  }
+
+  // The frame's pixel that goes in the page's top row.
+  (x, y) = (@resolution.width - 1 - column, @resolution.height - 1 - page * rows_per_page)
+  above = if y >= rows_per_page { @pages[y / rows_per_page - 1][x] } else { 0 }
+  rows_upward(@pages[y / rows_per_page][x], above, y % rows_per_page)
 }
 
 // Changes the frame as the write changes the panel.
@@ -232,22 +275,31 @@ internal fn Frame.apply_all(edit self, writes: [PageWrite]) {
   proved require every write in writes { write.fits(@resolution) }
 
   claim @resolution == old @resolution
-  claim @follows_from(old self, writes)
+  claim @follows_from(old self, writes, :upright)
 
   for write in writes { @apply(write) }
 }
 
 // Whether making these writes on a panel that shows `earlier` leaves it showing this frame.
-internal spec fn Frame.follows_from(self, earlier: Frame, writes: [PageWrite]) -> Bool {
+internal spec fn Frame.follows_from(
+  self,
+  earlier: Frame,
+  writes: [PageWrite],
+  mounting: Mounting,
+) -> Bool {
   @resolution == earlier.resolution and every x: Int, y: Int {
     if @resolution.has_pixel(x, y) {
-      @is_lit(x, y) == (pixel_written(writes, x, y) else earlier.is_lit(x, y))
+      @is_lit_on_bridge(x, y, mounting)
+        == (pixel_written(writes, x, y) else earlier.is_lit_on_bridge(x, y, mounting))
     }
   }
 }
 
-// The checksum that the bridge reports once it has received this whole frame intact.
-pub fn Frame.checksum(self) -> u32 { checksum_of(@all_page_writes()) }
+// The checksum that the bridge reports once it has received this whole frame intact, for a panel
+// that's mounted this way up.
+pub fn Frame.checksum(self, mounting: Mounting = :upright) -> u32 {
+  checksum_of(@all_page_writes(mounting))
+}
 
 // One line for each row, with # for a lit pixel and . for a dark one.
 Frame is Shown {

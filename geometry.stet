@@ -10,6 +10,9 @@ pub data Resolution { width: Length, height: Length }
 
 pub data Region { x: Int, y: Int, width: Size, height: Size }
 
+// Which way up the panel is fixed. Upside down, the bridge's (0, 0) is at a viewer's bottom right.
+pub type Mounting = upright | upside_down
+
 // A region was refused because it reaches past the panel's edge.
 pub data OutsidePanel { region: Region, resolution: Resolution }
 
@@ -52,4 +55,26 @@ pub fn Resolution.has_region(self, region: Region) -> Bool {
       and region.y + region.height <= @height)
 
   0 <= region.x <= @width - region.width and 0 <= region.y <= @height - region.height
+}
+
+// Where a region of the picture lies in the bridge's own coordinates.
+pub fn Resolution.on_bridge(self, region: Region, mounting: Mounting) -> Region {
+  require @has_region(region)
+
+  claim @has_region(result)
+  claim every x: Int, y: Int {
+    result.has_pixel(x, y) == match mounting {
+      :upright => region.has_pixel(x, y)
+      :upside_down => region.has_pixel(@width - 1 - x, @height - 1 - y)
+    }
+  }
+
+  match mounting {
+    :upright => region
+    :upside_down => Region {
+      ..region,
+      x: @width - region.width - region.x,
+      y: @height - region.height - region.y,
+    }
+  }
 }

@@ -16,6 +16,13 @@ test "a region may touch each edge, but not cross it" {
   expect not meter.has_region(Region { x: 0, y: far, width: 1, height: 1 })
 }
 
+test "upside down, a region lies as far from the bridge's bottom right as from the top left" {
+  region = Region { x: 1, y: 2, width: 4, height: 3 }
+  expect meter.on_bridge(region, :upside_down) == Region { x: 15, y: 7, width: 4, height: 3 }
+  expect meter.on_bridge(region, :upright) == region
+  expect meter.on_bridge(meter.whole(), :upside_down) == meter.whole()
+}
+
 test "a refusal names the region and the panel" {
   refusal = OutsidePanel { region: Region { x: 18, y: 2, width: 4, height: 3 }, resolution: meter }
   expect "{refusal}" == "the 4x3 region at (18, 2) doesn't fit a 20x12 panel"

@@ -169,6 +169,19 @@ fn rows_above(row: Int) -> u8 {
   if row <= 0 { 0 } else if row >= rows_per_page { 0xff } else { (u8(1) << row) - 1 }
 }
 
+// Eight rows in reverse order: from `start` in this byte up to its top, and on into the byte above.
+pub fn rows_upward(byte: u8, above: u8, start: Int) -> u8 {
+  require 0 <= start < rows_per_page
+
+  claim every row in 0..8 {
+    has_row(result, row)
+      == if row <= start { has_row(byte, start - row) } else { has_row(above, start - row + 8) }
+  }
+
+  both = (u16(byte) << rows_per_page) | u16(above)
+  u8.wrap(both >> (start + 1)).reverse_bits()
+}
+
 // Copies these rows of each new byte over the column that it lines up with.
 pub fn overlay(edit columns: [u8], new_bytes: [u8], rows: u8) {
   require columns.size == new_bytes.size

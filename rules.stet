@@ -148,7 +148,7 @@ spec fn Panel.is_undisturbed(self, writes: [PageWrite]) -> Bool {
 // The last delivery had the panel's whole picture, or else just these changes to a confirmed one.
 spec fn has_sent_all_or(changes: [PageWrite], panel: Panel) -> Bool {
   last Panel.deliver(_, writes) returned _
-    and (panel.picture.is_drawn_by(writes)
+    and (panel.picture.is_drawn_by(writes, :upright)
       or panel.is_confirmed and panel.is_undisturbed(writes) and writes == changes)
 }
 
@@ -157,8 +157,8 @@ spec fn has_sent_all_or(changes: [PageWrite], panel: Panel) -> Bool {
 spec fn has_drawn(picture: Frame, earlier: Panel) -> Bool {
   last Panel.deliver(_, writes) returned _
     and earlier.has_delivered(writes)
-    and (picture.is_drawn_by(writes)
+    and (picture.is_drawn_by(writes, :upright)
       or earlier.is_confirmed
         and earlier.is_undisturbed(writes)
-        and picture.follows_from(earlier.picture, writes))
+        and picture.follows_from(earlier.picture, writes, :upright))
 }

@@ -31,7 +31,7 @@ pub fn Update.add(edit self, frame: Frame, region: Region) fails OutsidePanel | 
 
   check_resolution(@resolution, given: frame.resolution)
   if not @resolution.has_region(region) { fail OutsidePanel { region, resolution: @resolution } }
-  added = frame.page_writes(region)
+  added = frame.page_writes(region, :upright)
   prove every x: Int, y: Int {
     pixel_written(@writes + added, x, y) == (pixel_written(added, x, y) else @pixel(x, y))
   } by {
