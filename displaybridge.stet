@@ -10,7 +10,8 @@ part bridge, failures, pieces, protocol, recovery, rules, update
 import crc
 import ./frame
 import ./geometry
-import ./pages { PageWrite, pixel_written }
+import ./pages { PageWrite }
+import ./patches { Patch, apply_patches, pixel_patched }
 
 pub type Mounting = geometry.Mounting
 

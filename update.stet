@@ -3,17 +3,17 @@ part of displaybridge
 
 // Dirty regions that are waiting to be drawn together. Nothing is sent until the update is
 // committed, and code that neither commits nor cancels it doesn't compile.
-pub unique type Update { resolution: Resolution, writes: List<PageWrite> } must finish
-  claim every write in @writes { write.is_inside(@resolution) }
+pub unique type Update { resolution: Resolution, patches: List<Patch> } must finish
+  claim every patch in @patches { patch.is_inside(@resolution) }
 
 // Whether the update lights this pixel. It's none if the pixel isn't in any of its regions.
-pub spec fn Update.pixel(self, x: Int, y: Int) -> Bool? { pixel_written(@writes, x, y) }
+pub spec fn Update.pixel(self, x: Int, y: Int) -> Bool? { pixel_patched(@patches, x, y) }
 
 pub fn Panel.begin_update(self) -> Update {
   claim result.resolution == @picture.resolution
   claim every x: Int, y: Int { result.pixel(x, y) is none }
 
-  Update { resolution: @picture.resolution, writes: [] }
+  Update { resolution: @picture.resolution, patches: [] }
 }
 
 // Adds a region, with the pixels that the frame has there now. Where two overlap, the later wins.
@@ -31,14 +31,7 @@ pub fn Update.add(edit self, frame: Frame, region: Region) fails OutsidePanel | 
 
   check_resolution(@resolution, given: frame.resolution)
   if not @resolution.has_region(region) { fail OutsidePanel { region, resolution: @resolution } }
-  added = frame.page_writes(region, :upright)
-  prove every x: Int, y: Int {
-    pixel_written(@writes + added, x, y) == (pixel_written(added, x, y) else @pixel(x, y))
-  } by {
-    pages.later_writes_win(@writes, added, x, y)
-  }
-
-  @writes.append(added)
+  @patches.push(Patch.new(frame, region))
 }
 
 // Throws the update away, and leaves the panel as it is.
@@ -60,9 +53,9 @@ pub fn Panel.commit(edit self, take update: Update) fails Failure | WrongResolut
 
   claim if succeeds { has_drawn(@picture, old self) }
 
-  Update { resolution, writes } = take update
+  Update { resolution, patches } = take update
   check_resolution(@picture.resolution, given: resolution)
-  @picture.apply_all(writes)
+  writes = apply_patches(edit @picture, patches, :upright)
   @draw(writes)
 }
 
