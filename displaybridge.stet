@@ -27,6 +27,9 @@ pub unique type Panel {
   // What the panel should be showing. It's kept because the bridge forgets it in its sleep.
   pub readonly picture: Frame,
 
+  // The picture stays the way up that the program gave it. Only the writes are turned.
+  pub readonly mounting: Mounting,
+
   // Whether the last drawing was confirmed. Until one is, the bridge could be holding anything.
   is_confirmed: Bool = false,
   attempts: Attempts,
@@ -45,6 +48,7 @@ pub unique type Panel {
   }
 
   claim every pub method { @longest_write == (old self).longest_write }
+  claim every pub method { @mounting == (old self).mounting }
   claim every pub method { @picture.resolution == (old self).picture.resolution }
 
   // Every call gets the panel's number of attempts, which never changes.
@@ -80,19 +84,22 @@ pub unique type Panel {
   }
 
 // Starts with a dark picture. It sends nothing, so it can't fail. With `longest_write`, every
-// drawing is sent in pieces of at most that many bytes.
+// drawing is sent in pieces of at most that many bytes. With `mounting: :upside_down`, every
+// drawing is given half a turn on its way to the bridge.
 pub fn Panel.new(
   resolution: Resolution,
   attempts: Attempts = 3,
   longest_write: Length? = none,
+  mounting: Mounting = :upright,
 ) -> Panel {
   claim result.picture.resolution == resolution and not result.is_confirmed
   claim result.attempts == attempts and result.longest_write == longest_write
+  claim result.mounting == mounting
   claim every x: Int, y: Int {
     if resolution.has_pixel(x, y) { not result.picture.is_lit(x, y) }
   }
 
-  Panel { picture: Frame.new(resolution), attempts, longest_write }
+  Panel { picture: Frame.new(resolution), mounting, attempts, longest_write }
 }
 
 // Brings the bridge up from whichever mode it's in, and restores the picture if it was lost.
@@ -108,7 +115,7 @@ pub fn Panel.switch_on(edit self) fails Failure uses Bridge {
 pub fn Panel.show(edit self, frame: Frame) fails Failure | WrongResolution uses Bridge {
   claim if succeeds { is_left_in(:on) }
   claim if succeeds and (@longest_write is none or no_piece_was_damaged()) {
-    last Bridge.status returned :ok(status) and status.checksum == frame.checksum()
+    last Bridge.status returned :ok(status) and status.checksum == frame.checksum(@mounting)
   }
 
   claim (fails WrongResolution) == (frame.resolution != @picture.resolution)
@@ -117,7 +124,7 @@ pub fn Panel.show(edit self, frame: Frame) fails Failure | WrongResolution uses 
 
   check_resolution(@picture.resolution, given: frame.resolution)
   @picture = frame
-  @draw(@picture.all_page_writes(:upright))
+  @draw(@picture.all_page_writes(@mounting))
 }
 
 // Like `show`, but it only sends the columns that differ from the previous picture.
@@ -128,7 +135,7 @@ pub fn Panel.show_changes(edit self, frame: Frame) fails Failure | WrongResoluti
   claim if succeeds { has_drawn(frame, old self) }
 
   check_resolution(@picture.resolution, given: frame.resolution)
-  changes = frame.changes_from(@picture, :upright)
+  changes = frame.changes_from(@picture, @mounting)
   @picture = frame
   @draw(changes)
 }
@@ -181,7 +188,7 @@ fn Panel.draw_once(edit self, changes: [PageWrite]) fails Problem | PieceFailure
   if was_confirmed and mode == :on {
     @deliver(changes)
   } else {
-    @deliver(@picture.all_page_writes(:upright))
+    @deliver(@picture.all_page_writes(@mounting))
   }
 
   @is_confirmed = true

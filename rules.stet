@@ -148,17 +148,17 @@ spec fn Panel.is_undisturbed(self, writes: [PageWrite]) -> Bool {
 // The last delivery had the panel's whole picture, or else just these changes to a confirmed one.
 spec fn has_sent_all_or(changes: [PageWrite], panel: Panel) -> Bool {
   last Panel.deliver(_, writes) returned _
-    and (panel.picture.is_drawn_by(writes, :upright)
+    and (panel.picture.is_drawn_by(writes, panel.mounting)
       or panel.is_confirmed and panel.is_undisturbed(writes) and writes == changes)
 }
 
-// What was delivered leaves the screen showing this picture. Either it has every pixel, or the
-// bridge still held the earlier picture, and it has every pixel that differs.
+// What was delivered leaves a viewer seeing this picture the right way up. Either it has every
+// pixel, or the bridge still held the earlier picture, and it has every pixel that differs.
 spec fn has_drawn(picture: Frame, earlier: Panel) -> Bool {
   last Panel.deliver(_, writes) returned _
     and earlier.has_delivered(writes)
-    and (picture.is_drawn_by(writes, :upright)
+    and (picture.is_drawn_by(writes, earlier.mounting)
       or earlier.is_confirmed
         and earlier.is_undisturbed(writes)
-        and picture.follows_from(earlier.picture, writes, :upright))
+        and picture.follows_from(earlier.picture, writes, earlier.mounting))
 }

@@ -55,7 +55,7 @@ pub fn Panel.commit(edit self, take update: Update) fails Failure | WrongResolut
 
   Update { resolution, patches } = take update
   check_resolution(@picture.resolution, given: resolution)
-  writes = apply_patches(edit @picture, patches, :upright)
+  writes = apply_patches(edit @picture, patches, @mounting)
   @draw(writes)
 }
 

@@ -1,0 +1,113 @@
+// A panel that's mounted upside down. The screen and the writes are in the bridge's coordinates.
+import displaybridge { Bridge, Frame, Length, OutsidePanel, Panel, Region, SimulatedBridge }
+import ./helpers { add_or_panic, bytes_in, spans_of, wide_meter }
+
+with Bridge = SimulatedBridge.new(wide_meter)
+
+fn new_panel(longest_write: Length? = none) -> Panel {
+  Panel.new(wide_meter, longest_write: longest_write, mounting: :upside_down)
+}
+
+fn dark_panel(longest_write: Length? = none) -> Panel {
+  var panel = new_panel(longest_write)
+  panel.show(Frame.new(wide_meter))
+  panel
+}
+
+fn with_pixels(pixels: [(Int, Int)]) -> Frame {
+  var frame = Frame.new(wide_meter)
+  for (x, y) in pixels { frame.set(x, y) }
+  frame
+}
+
+fn with_region(region: Region) -> Frame {
+  var frame = Frame.new(wide_meter)
+  frame.fill(region)
+  frame
+}
+
+test "a frame is turned, and sent from the bridge's top page down" {
+  var panel = new_panel()
+  frame = with_pixels([(0, 0), (5, 10)])
+  panel.show(frame)
+  expect spans_of(Bridge.writes) == List.filled_by(8, page => (page, 0, 128))
+  expect Bridge.screen() == with_pixels([(127, 63), (122, 53)])
+  expect panel.picture == frame
+}
+
+test "a frame's checksum for the panel's mounting is the one that the bridge reports" {
+  var panel = new_panel(each<Length?>(none, 50))
+  frame = with_pixels([(0, 0), (5, 10)])
+  panel.show(frame)
+  expect panel.status().checksum == frame.checksum(panel.mounting)
+  expect frame.checksum(panel.mounting) != frame.checksum()
+}
+
+test "a region is turned" {
+  var panel = dark_panel()
+  earlier = Bridge.writes.size
+  digit = Region { x: 40, y: 20, width: 12, height: 16 }
+  panel.show_region(with_region(digit), digit)
+  expect spans_of(Bridge.writes[earlier..]) == [(3, 76, 12), (4, 76, 12), (5, 76, 12)]
+  expect Bridge.screen() == with_region(Region { ..digit, x: 76, y: 28 })
+}
+
+test "changes are joined and cut from the bridge's left" {
+  longest_write = each<Length?>(none, 2)
+  var panel = dark_panel(longest_write)
+  earlier = Bridge.writes.size
+  frame = with_pixels([(10, 0), (14, 7), (19, 3), (19, 8)])
+  panel.show_changes(frame)
+  expect spans_of(Bridge.writes[earlier..])
+    == if longest_write is none {
+      [(6, 108, 1), (7, 108, 1), (7, 113, 5)]
+    } else {
+      [(6, 108, 1), (7, 108, 1), (7, 113, 2), (7, 115, 2), (7, 117, 1)]
+    }
+
+  expect Bridge.screen() == with_pixels([(117, 63), (113, 56), (108, 60), (108, 55)])
+
+  later = Bridge.writes.size
+  panel.show_changes(frame)
+  expect Bridge.writes.size == later
+}
+
+test "an update's regions go in the order that they were added, whichever panel opened it" {
+  var panel = dark_panel()
+  earlier = Bridge.writes.size
+  lit = with_region(wide_meter.whole())
+  var update = if each(true, false) {
+    panel.begin_update()
+  } else {
+    Panel.new(wide_meter).begin_update()
+  }
+
+  strip = Region { x: 0, y: 0, width: 16, height: 8 }
+  add_or_panic(edit update, lit, strip)
+  add_or_panic(edit update, Frame.new(wide_meter), Region { ..strip, x: 8 })
+  panel.commit(take update)
+  expect spans_of(Bridge.writes[earlier..]) == [(7, 112, 16), (7, 104, 16)]
+  expect Bridge.screen() == with_region(Region { x: 120, y: 56, width: 8, height: 8 })
+  expect panel.picture == with_region(Region { x: 0, y: 0, width: 8, height: 8 })
+}
+
+test "a restored picture is turned" {
+  var panel = new_panel()
+  panel.show(with_pixels([(3, 1)]))
+  earlier = Bridge.writes.size
+  Bridge.fall_asleep()
+  panel.switch_on()
+  expect bytes_in(Bridge.writes[earlier..]) == 1024
+  expect Bridge.screen() == with_pixels([(124, 62)])
+}
+
+test "a refusal names the region as it was given" {
+  var panel = new_panel()
+  region = Region { x: 120, y: 0, width: 16, height: 8 }
+  expect panel.show_region(Frame.new(wide_meter), region) fails OutsidePanel {
+    region,
+    resolution: wide_meter,
+  }
+
+  expect Bridge.send never called
+}
