@@ -47,6 +47,19 @@ pub fn patched(picture: Frame, source: Frame, region: Region) -> Frame {
   result
 }
 
+// The frame after half a turn, a pixel at a time.
+pub fn turned(frame: Frame) -> Frame {
+  Resolution { width, height } = frame.resolution
+  var result = Frame.new(frame.resolution)
+  for y in 0..height {
+    for x in 0..width {
+      result.set(width - 1 - x, height - 1 - y, frame.is_lit(x, y))
+    }
+  }
+
+  result
+}
+
 pub fn add_or_panic(edit update: Update, frame: Frame, region: Region) {
   update.add(frame, region) catch e { panic("{e}") }
 }

@@ -1,8 +1,8 @@
 // Long mixes of calls and faults, checked against a frame that's drawn a pixel at a time.
 import displaybridge { Attempts, Bridge, Failure, Frame, Length, Panel, Region, SimulatedBridge }
-import displaybridge { Update }
+import displaybridge { Mounting, Update }
 import ./helpers { Loss, LossyLink, add_or_panic, expect_wake_before_display_on }
-import ./helpers { meter, patched, speckled }
+import ./helpers { meter, patched, speckled, turned }
 
 with Bridge = SimulatedBridge.new(meter)
 
@@ -33,9 +33,9 @@ type Steps = List<Step> where it.size <= 12
 fn each_longest_write() -> Length? { each<Length?>(none, 1, 4) }
 
 // A panel whose bridge rejects any write that's too long.
-fn new_panel(attempts: Attempts, longest_write: Length?) -> Panel {
+fn new_panel(attempts: Attempts, longest_write: Length?, mounting: Mounting) -> Panel {
   Bridge.longest_write = longest_write
-  Panel.new(meter, attempts, longest_write)
+  Panel.new(meter, attempts, longest_write, mounting)
 }
 
 fn region_of(corners: Corners) -> Region {
@@ -108,17 +108,26 @@ fn perform(call: Call, edit panel: Panel, edit model: Frame) -> Failure? {
   none
 }
 
-fn expect_done(call: Call, model: Frame) {
+// What someone sees who is looking at a panel that's mounted this way.
+fn seen(mounting: Mounting) -> Frame {
+  match mounting {
+    :upright => Bridge.screen()
+    :upside_down => turned(Bridge.screen())
+  }
+}
+
+fn expect_done(call: Call, model: Frame, mounting: Mounting) {
   match call {
     :sleep => expect Bridge.mode == :asleep
     :status | :cancel(_) => {}
     :switch_on | :show(_) | :show_changes(_) | :show_region(_, _) | :commit(_) =>
-      expect Bridge.mode == :on and Bridge.screen() == model
+      expect Bridge.mode == :on and seen(mounting) == model
   }
 }
 
 test "whatever the bridge does, a call does its job or leaves a known mode" (steps: Steps) {
-  var panel = new_panel(attempts: 2, longest_write: each_longest_write()), model = Frame.new(meter)
+  mounting = each(Mounting.all)
+  var panel = new_panel(attempts: 2, each_longest_write(), mounting), model = Frame.new(meter)
   var faults = List<Fault>()
   for step in steps {
     Bridge.is_connected = true
@@ -132,7 +141,7 @@ test "whatever the bridge does, a call does its job or leaves a known mode" (ste
       expect not Bridge.is_connected or faults.size >= 2
       expect not Bridge.is_connected or Bridge.mode == :asleep
     } else {
-      expect_done(step.call, model)
+      expect_done(step.call, model, mounting)
     }
 
     expect panel.picture == model
@@ -147,7 +156,8 @@ type LossyStep { lost_calls: List<LostCall>, faults: List<Fault>, call: Call }
 type LossySteps = List<LossyStep> where it.size <= 12
 
 test "with lost calls as well, a call does its job or reports the true mode" (steps: LossySteps) {
-  var panel = new_panel(attempts: 2, longest_write: each_longest_write())
+  mounting = each(Mounting.all)
+  var panel = new_panel(attempts: 2, each_longest_write(), mounting)
   var model = Frame.new(meter)
   var link = LossyLink.new()
   var mishaps = 0
@@ -167,7 +177,7 @@ test "with lost calls as well, a call does its job or reports the true mode" (st
         none => expect not Bridge.is_connected or mishaps >= 6
       }
     } else {
-      expect_done(step.call, model)
+      expect_done(step.call, model, mounting)
     }
 
     expect panel.picture == model
@@ -176,8 +186,8 @@ test "with lost calls as well, a call does its job or reports the true mode" (st
   expect_wake_before_display_on()
 }
 
-fn simulate_calls(attempts: Attempts, longest_write: Length?) {
-  var panel = new_panel(attempts, longest_write), model = Frame.new(meter)
+fn simulate_calls(attempts: Attempts, longest_write: Length?, mounting: Mounting = :upright) {
+  var panel = new_panel(attempts, longest_write, mounting), model = Frame.new(meter)
   corners = Corners { left: 1, right: 3, top: 5, bottom: 11 }
   commit = Call.commit([
     Patch { seed: 3, corners: Corners { left: 0, right: 2, top: 0, bottom: 20 } },
@@ -193,14 +203,14 @@ fn simulate_calls(attempts: Attempts, longest_write: Length?) {
       if perform(call, edit panel, edit model) is some(failure) {
         expect failure.mode is none or failure.mode == Bridge.mode
       } else {
-        expect_done(call, model)
+        expect_done(call, model, mounting)
       }
     }
   })
 
   // Once the link is sound again, nothing that was asked for is missing.
   panel.switch_on()
-  expect Bridge.screen() == model and Bridge.rejected.is_empty()
+  expect seen(mounting) == model and Bridge.rejected.is_empty()
 }
 
 test "whatever the link loses or delays, a call does its job or reports the true mode" {
@@ -209,4 +219,8 @@ test "whatever the link loses or delays, a call does its job or reports the true
 
 test "so does a call that draws in pieces" {
   simulate_calls(attempts: each(1, 3), longest_write: 4)
+}
+
+test "so does a call on an upside-down panel" {
+  simulate_calls(attempts: 3, longest_write: each<Length?>(none, 4), mounting: :upside_down)
 }

@@ -1,6 +1,8 @@
 // A panel that's mounted upside down. The screen and the writes are in the bridge's coordinates.
 import displaybridge { Bridge, Frame, Length, OutsidePanel, Panel, Region, SimulatedBridge }
-import ./helpers { add_or_panic, bytes_in, spans_of, wide_meter }
+import displaybridge { Command, Mounting, Resolution }
+import ./helpers { add_or_panic, bytes_in, commands_sent, spans_of, speckled, turned }
+import ./helpers { wide_meter }
 
 with Bridge = SimulatedBridge.new(wide_meter)
 
@@ -110,4 +112,66 @@ test "a refusal names the region as it was given" {
   }
 
   expect Bridge.send never called
+}
+
+type Side = Int where 1 <= it <= 30
+type Corners { left: u8, right: u8, top: u8, bottom: u8 }
+type Areas = List<Corners> where it.size <= 6
+
+fn region_of(corners: Corners, resolution: Resolution) -> Region {
+  (left, right) = (corners.left % (resolution.width + 1), corners.right % (resolution.width + 1))
+  (top, bottom) = (corners.top % (resolution.height + 1), corners.bottom % (resolution.height + 1))
+  Region {
+    x: min(left, right),
+    y: min(top, bottom),
+    width: (right - left).abs(),
+    height: (bottom - top).abs(),
+  }
+}
+
+// Draws in every way, and returns the commands that it took. The first frame is drawn whole, and
+// each region comes from one of the others.
+fn commands_for(
+  mounting: Mounting,
+  longest_write: Length?,
+  frames: [Frame],
+  regions: [Region],
+) -> List<Command> {
+  earlier = Bridge.send.calls.size
+  var panel = Panel.new(frames[0].resolution, longest_write: longest_write, mounting: mounting)
+  panel.show(frames[0])
+  for at, region in regions {
+    panel.show_region(frames[at + 1], region)
+    panel.show_changes(frames[0])
+  }
+
+  var update = panel.begin_update()
+  for at, region in regions { add_or_panic(edit update, frames[at + 1], region) }
+  panel.commit(take update)
+  panel.sleep()
+  panel.switch_on()
+  panel.sleep()
+  commands_sent(earlier)
+}
+
+test "it sends just what a program that turned everything by hand would" (
+  width: Side,
+  height: Side,
+  areas: Areas,
+) {
+  resolution = Resolution { width, height }
+  longest_write = each<Length?>(none, 7)
+  frames = List.filled_by(areas.size + 1, seed => speckled(u8(seed), resolution))
+  regions = areas.map(corners => region_of(corners, resolution))
+  turned_regions = regions.map(region => Region {
+    ..region,
+    x: width - (region.x + region.width),
+    y: height - (region.y + region.height),
+  })
+
+  with Bridge = SimulatedBridge.new(resolution) {
+    by_hand = commands_for(:upright, longest_write, frames.map(turned), turned_regions)
+    expect commands_for(:upside_down, longest_write, frames, regions) == by_hand
+    expect Bridge.rejected.is_empty()
+  }
 }
