@@ -50,12 +50,39 @@ pub fn apply_patches(
   }
 
   var writes = List<PageWrite>()
-  for patch in take patches { writes.append(patch.apply(edit picture, mounting)) }
+  for at, patch in take patches {
+    invariant picture.follows_from(old picture, writes, mounting)
+    invariant every x: Int, y: Int {
+      if picture.resolution.has_pixel(x, y) {
+        picture.is_lit(x, y)
+          == (pixel_patched((old patches)[..at], x, y) else (old picture).is_lit(x, y))
+      }
+    }
+
+    added = patch.apply(edit picture, mounting)
+    prove every x: Int, y: Int {
+      pixel_written(writes + added, x, y)
+        == (pixel_written(added, x, y) else pixel_written(writes, x, y))
+    } by {
+      pages.later_writes_win(writes, added, x, y)
+    }
+
+    writes.append(added)
+  }
+
   writes
 }
 
 fn Patch.apply(take self, edit picture: Frame, mounting: Mounting) -> List<PageWrite> {
   proved require @is_inside(picture.resolution)
+
+  claim every write in result { write.is_inside(picture.resolution) }
+  claim picture.follows_from(old picture, result, mounting)
+  claim every x: Int, y: Int {
+    if picture.resolution.has_pixel(x, y) {
+      picture.is_lit(x, y) == ((old self).pixel(x, y) else (old picture).is_lit(x, y))
+    }
+  }
 
   picture.apply_all(@writes)
   match mounting {
