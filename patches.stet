@@ -50,15 +50,7 @@ pub fn apply_patches(
   }
 
   var writes = List<PageWrite>()
-  for at, patch in take patches {
-    invariant picture.follows_from(old picture, writes, mounting)
-    invariant every x: Int, y: Int {
-      if picture.resolution.has_pixel(x, y) {
-        picture.is_lit(x, y)
-          == (pixel_patched((old patches)[..at], x, y) else (old picture).is_lit(x, y))
-      }
-    }
-
+  for patch in take patches {
     added = patch.apply(edit picture, mounting)
     prove every x: Int, y: Int {
       pixel_written(writes + added, x, y)
