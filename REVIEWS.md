@@ -31,3 +31,22 @@ These limits are already stated, and behave as README.md and NOTES.md say.
 Two slips were made in a scratch copy, and all 144 claims were still proved. The committed code has neither.
 - **A command that times out is called canceled,** so the call gives up with attempts left. The tests catch this.
 - **Without pieces, a write goes ahead though its column was damaged to one further left.** The tests miss this too, since the one that damages just the column moves it to the right.
+
+## 2027-01-07, second review, at 650af7b
+**No bug found.** This review looked where the first one didn't: at whether calls succeed when they should, at other kinds of noise, and at the simulated bridge as a user meets it.
+
+### What was tried
+- Every placing of up to three faults among a call's commands and status reads, including the shutdown's, which is 21 million runs against a chip that was written for this review. The faults were lost calls and answers, rejections, sleeps, a damaged byte, and a column damaged to the left. Each of the seven calls ran on a 5x10 panel, either way up, with 1 to 4 attempts, whole and in pieces of 2. A call with fewer faults than attempts always succeeded, and no intact piece was taken twice while the bridge stayed on. The screen and each failure's mode were right, and the next `switch_on` always brought the picture. With one attempt and one fault, the problem that was named fitted the fault.
+- In the same way, one fault of another kind at each call: a byte added to a write, a repeated command, an obeyed command that's answered `:rejected`, and a status with a damaged checksum, address or mode. Cases 1 and 2 below came from these.
+- A deadline on the real clock, over a dead link, with up to 2^56 attempts. The call ended at most about 5 seconds after the deadline, whether or not the provider waits.
+- From a user's tests: the simulated bridge's faults together, 800x480 in pieces of one byte, four panels at once, generated answers from the bridge, and a provider that panics.
+- `frame.checksum` against zlib's CRC-32, for 164 sizes and both mountings, in a released program that adds the package. The demo and the package's own `stet release` work too.
+
+### For the owner to decide
+Each of these was seen. The panel is 128x64 with three attempts, unless it says otherwise.
+1. **With pieces, a byte that noise adds to a write leaves a wrong column showing, and the call succeeds.** Use pieces of 32, and show a dark frame. Light the region at (20, 0) that's 4 wide and 8 high, and call `show_changes` over a link that puts a 00 after the write's first byte. The bridge takes 5 bytes, the checksum shows it, and the 4 are sent again. Column 24 stays lit, and `show_changes` and `switch_on` don't mend it, though `show` does. Without pieces it's mended at once. This isn't counted as a bug, since the ticket asks for just the piece to be sent again, and README.md asks the provider to deliver a write whole. But README.md only warns of missing bytes, and the limit on the checksum doesn't excuse this from NOTES.md's rules 5 and 7. Should the provider be told that a write's length mustn't change, or should it be a stated limit?
+2. **Noise in the bridge's answers is believed.** README.md only asks the provider to get the status's address right. Should it ask for whole answers to be checked?
+   - If the first status of `sleep` wrongly says `:asleep`, the call succeeds with the display on.
+   - With pieces of 32, flip one bit of the checksum in the status that follows the first write of a `show`. That uses two of the piece's attempts. The intact piece is sent three times, and the checksum doesn't end as the frame's. With `attempts: 2` the call fails with a wrong checksum, which it doesn't without pieces. A write that's obeyed but answered `:rejected` also uses two attempts.
+3. **Two `corrupt_byte` calls for the same byte count as one, without warning.** Call `Bridge.corrupt_byte()` twice, and a `show` with `attempts: 2` succeeds. With `flips: 1` and then `flips: 2`, only the second is applied. A user who meant to spoil two attempts tests less than they think. Should the flips combine, or README.md say that the later call wins?
+4. **A provider that panics skips the shutdown.** Show a frame that's all lit inside `tasks.isolated`, with a panic in the 8th command. The program carries on, and two pages stay showing until the next drawing. Should this be a stated limit?
