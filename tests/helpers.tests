@@ -9,6 +9,10 @@ pub const meter = Resolution { width: 6, height: 20 }
 // Eight pages, which take 1,024 bytes.
 pub const wide_meter = Resolution { width: 128, height: 64 }
 
+// Four fully lit columns of the top page. As a drawing's first bytes, they make the checksum
+// ffffffff, which dark columns then leave unchanged.
+pub const block = Region { x: 20, y: 0, width: 4, height: 8 }
+
 // The commands that the bridge has been sent, after the first `skipped` of them.
 pub fn commands_sent(skipped: Size = 0) -> List<Command> {
   Bridge.send.calls[skipped..].map(call => call.args.command)
@@ -34,6 +38,13 @@ pub fn speckled(seed: u8, resolution: Resolution = meter) -> Frame {
     for x in 0..resolution.width { frame.set(x, y, generator.below(2) == 1) }
   }
 
+  frame
+}
+
+// A dark frame with these regions lit.
+pub fn with_lit(regions: [Region], resolution: Resolution = wide_meter) -> Frame {
+  var frame = Frame.new(resolution)
+  for region in regions { frame.fill(region) }
   frame
 }
 
@@ -138,5 +149,30 @@ pub GarbledOnce is Bridge {
     }
 
     Bridge.send(command)
+  }
+}
+
+// A link that adds bytes to chosen writes.
+pub type NoisyLink { writes: Int = 0, additions: Map<Int, Addition> = Map() }
+
+// The bytes go after this many of the write's own, or at its end if it's shorter.
+pub data Addition { after: Size, bytes: List<u8> }
+
+pub fn NoisyLink.new() -> NoisyLink { NoisyLink {} }
+
+// Counts from now, so 1 is the next write.
+pub fn NoisyLink.add(edit self, nth: Int, addition: Addition) {
+  @additions[@writes + nth] = addition
+}
+
+pub NoisyLink is Bridge {
+  forward status
+
+  fn send(edit self, command: Command) -> Bridge.send {
+    :write(bytes) = command else return Bridge.send(command)
+    @writes += 1
+    addition = @additions.get(@writes) else return Bridge.send(command)
+    at = min(addition.after, bytes.size)
+    Bridge.send(:write(concat([bytes[..at], addition.bytes, bytes[at..]])))
   }
 }
