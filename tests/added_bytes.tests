@@ -1,6 +1,8 @@
 // Bytes that noise adds to a write run on past its end, into columns that it wasn't meant for.
 import displaybridge { Bridge, Frame, Mounting, Panel, Region, SimulatedBridge }
-import ./helpers { Addition, NoisyLink, block, wide_meter, with_lit }
+import displaybridge { Length, Resolution }
+import ./helpers { Addition, Areas, Loss, LossyLink, NoisyLink, add_or_panic, block, patched }
+import ./helpers { region_of, speckled, turned, wide_meter, with_lit }
 
 with Bridge = SimulatedBridge.new(wide_meter)
 
@@ -28,4 +30,72 @@ test "beside a damaged region, the screen gets the picture's pixels and not the 
   link.add(1, Addition { after: 1, bytes: [0xff] })
   with Bridge = edit link { panel.show_region(with_lit([wide_meter.whole()]), region) }
   expect Bridge.screen() == with_lit([on_bridge]) and panel.picture == with_lit([region])
+}
+
+type Way = show | show_changes | show_regions | commit | restore
+
+// Draws the regions, each from a frame of its own, and returns the picture that should result.
+fn draw(edit panel: Panel, way: Way, regions: [Region]) -> Frame {
+  sources = List.filled_by(regions.size, at => speckled(u8(at + 1), panel.picture.resolution))
+  var picture = copy panel.picture
+  for at, region in regions { picture = patched(picture, sources[at], region) }
+  match way {
+    :show => panel.show(picture)
+    :show_changes => panel.show_changes(picture)
+    :show_regions => for at, region in regions { panel.show_region(sources[at], region) }
+    :commit => {
+      var update = panel.begin_update()
+      for at, region in regions { add_or_panic(edit update, sources[at], region) }
+      panel.commit(take update)
+    }
+    :restore => {
+      picture = panel.picture
+      panel.sleep()
+      panel.switch_on()
+    }
+  }
+
+  picture
+}
+
+type Side = Int where 1 <= it <= 24
+type Longest = Int where 1 <= it <= 8
+type NthWrite = Int where 1 <= it <= 8
+type NthByte = Int where 1 <= it <= 24
+type NthCall = Int where 1 <= it <= 40
+type Place = Int where 0 <= it <= 8
+type Noise = List<u8> where 1 <= it.size <= 12
+type Trouble = added(NthWrite, Place, Noise) | damaged_byte(NthByte) | lost_call(NthCall, Loss)
+type Troubles = List<Trouble> where it.size <= 8
+
+test "whatever bytes are added to any drawing, it leaves the picture on the screen" (
+  width: Side,
+  height: Side,
+  areas: Areas,
+  longest: Longest,
+  troubles: Troubles,
+) {
+  resolution = Resolution { width, height }
+  (longest_write, mounting) = (each<Length?>(none, longest), each(Mounting.all))
+  with Bridge = SimulatedBridge.new(resolution) {
+    var panel = Panel.new(resolution, attempts: troubles.size + 1, longest_write, mounting)
+    panel.show(speckled(0, resolution))
+
+    var noisy = NoisyLink.new(), lossy = LossyLink.new()
+    for trouble in troubles {
+      match trouble {
+        :added(nth, after, bytes) => noisy.add(nth, Addition { after, bytes })
+        :damaged_byte(nth) => Bridge.corrupt_byte(nth)
+        :lost_call(nth, loss) => lossy.lose(nth, loss)
+      }
+    }
+
+    regions = areas.map(corners => region_of(corners, resolution))
+    picture = with Bridge = edit noisy {
+      with Bridge = edit lossy { draw(edit panel, each(Way.all), regions) }
+    }
+
+    expect Bridge.screen() == if mounting == :upright { picture } else { turned(picture) }
+    expect panel.picture == picture
+  }
 }

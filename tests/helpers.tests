@@ -1,3 +1,4 @@
+import crc
 import displaybridge { Attempts, Bridge, Command, Frame, Panel, Region, Resolution, Update }
 import displaybridge { Address, Length, TakenWrite }
 import random
@@ -69,6 +70,20 @@ pub fn turned(frame: Frame) -> Frame {
   }
 
   result
+}
+
+pub type Corners { left: u8, right: u8, top: u8, bottom: u8 }
+pub type Areas = List<Corners> where it.size <= 6
+
+pub fn region_of(corners: Corners, resolution: Resolution) -> Region {
+  (left, right) = (corners.left % (resolution.width + 1), corners.right % (resolution.width + 1))
+  (top, bottom) = (corners.top % (resolution.height + 1), corners.bottom % (resolution.height + 1))
+  Region {
+    x: min(left, right),
+    y: min(top, bottom),
+    width: (right - left).abs(),
+    height: (bottom - top).abs(),
+  }
 }
 
 pub fn add_or_panic(edit update: Update, frame: Frame, region: Region) {
@@ -173,6 +188,11 @@ pub NoisyLink is Bridge {
     @writes += 1
     addition = @additions.get(@writes) else return Bridge.send(command)
     at = min(addition.after, bytes.size)
-    Bridge.send(:write(concat([bytes[..at], addition.bytes, bytes[at..]])))
+    noisy = concat([bytes[..at], addition.bytes, bytes[at..]])
+
+    // No driver could tell damage that leaves the checksum unchanged from a sound write.
+    :ok(status) = Bridge.status() else return :link_down
+    is_hidden = crc.crc32(status.checksum, noisy) == crc.crc32(status.checksum, bytes)
+    Bridge.send(if is_hidden { command } else { :write(noisy) })
   }
 }

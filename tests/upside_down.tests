@@ -2,7 +2,7 @@
 import displaybridge { Bridge, Frame, Length, OutsidePanel, Panel, Region, SimulatedBridge }
 import displaybridge { Command, Mounting, Resolution }
 import ./helpers { add_or_panic, bytes_in, commands_sent, spans_of, speckled, turned }
-import ./helpers { wide_meter }
+import ./helpers { Areas, region_of, wide_meter }
 
 with Bridge = SimulatedBridge.new(wide_meter)
 
@@ -115,19 +115,6 @@ test "a refusal names the region as it was given" {
 }
 
 type Side = Int where 1 <= it <= 30
-type Corners { left: u8, right: u8, top: u8, bottom: u8 }
-type Areas = List<Corners> where it.size <= 6
-
-fn region_of(corners: Corners, resolution: Resolution) -> Region {
-  (left, right) = (corners.left % (resolution.width + 1), corners.right % (resolution.width + 1))
-  (top, bottom) = (corners.top % (resolution.height + 1), corners.bottom % (resolution.height + 1))
-  Region {
-    x: min(left, right),
-    y: min(top, bottom),
-    width: (right - left).abs(),
-    height: (bottom - top).abs(),
-  }
-}
 
 // Draws in every way, and returns the commands that it took. The first frame is drawn whole, and
 // each region comes from one of the others.
