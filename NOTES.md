@@ -28,12 +28,13 @@ These hold for every call, with or without pieces, and whichever way up the pane
 
 ### Pieces
 - Each write is cut from its left into pieces of `longest_write` bytes, and the last may be shorter.
-- A piece that meets trouble is tried again at once. One that arrived intact isn't sent again, even if its answer was lost.
+- A piece that meets trouble is tried again at once. One that arrived intact isn't tried again, even if its answer was lost.
+- A wrong checksum may mean added bytes, which land to the piece's right. So once all the pieces of that write are in, the rest of its page is drawn from the picture: all its rows, from the write's end to the bridge's right edge. That's one more write, however many of the pieces were damaged, and it's cut and retried like any other. A write that reaches the edge, as a whole picture's do, has none.
 - Each trouble uses one of the piece's attempts. So a write that's damaged and also loses its answer uses two attempts, and a lost answer in the last attempt fails the call even though the piece arrived.
 - If a piece uses all of its attempts, the call gives up without starting over, and names the last problem.
 - Finding the bridge no longer on, or trouble before the first piece, uses one of the call's own attempts, and the whole picture is redrawn in pieces. That includes a command that was rejected because the bridge fell asleep, even in a piece's last attempt.
 - A write that the bridge accepts without using up its address counts as rejected.
-- If no byte was damaged, the checksum ends as it would without pieces, even if calls were lost. After a damaged byte it also covers the damaged piece.
+- If no byte was damaged, the checksum ends as it would without pieces, even if calls were lost. After a damaged byte it also covers the damaged piece, and the rest of the page if that was drawn.
 
 ### Upside-down panels
 - The frame's pixel (x, y) goes to the bridge's pixel (width - 1 - x, height - 1 - y). Frames, the panel's picture and the region in a refusal stay the way up that the program gave them.

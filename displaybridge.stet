@@ -161,6 +161,8 @@ pub fn Panel.status(edit self) -> Status fails Failure uses Bridge {
 // Makes the panel show the picture, which `changes` have already been applied to. They're all that
 // is sent, unless the bridge may have lost the rest.
 fn Panel.draw(edit self, changes: [PageWrite]) fails Failure {
+  proved require every write in changes { write.is_inside(@picture.resolution) }
+
   claim identical(self, Panel { ..old self, is_confirmed: succeeds })
   claim if succeeds {
     last Panel.deliver(_, writes) returned _ and @has_delivered(writes)
@@ -175,6 +177,8 @@ fn Panel.draw(edit self, changes: [PageWrite]) fails Failure {
 }
 
 fn Panel.draw_once(edit self, changes: [PageWrite]) fails Problem | PieceFailure {
+  proved require every write in changes { write.is_inside(@picture.resolution) }
+
   claim identical(self, Panel { ..old self, is_confirmed: succeeds })
   claim if succeeds {
     last Panel.deliver(_, writes) returned _ and @has_delivered(writes)
@@ -196,11 +200,13 @@ fn Panel.draw_once(edit self, changes: [PageWrite]) fails Problem | PieceFailure
 
 // Sends the writes to a bridge that's on, in pieces if the panel has a longest write.
 fn Panel.deliver(self, writes: [PageWrite]) fails Problem | PieceFailure {
+  proved require every write in writes { write.is_inside(@picture.resolution) }
+
   claim if succeeds { @has_delivered(writes) and @is_undisturbed(writes) }
   claim before send_piece(_, attempts) { attempts == @attempts }
 
   match @longest_write {
-    some(longest) => transfer_pieces(pages.pieces_of(writes, longest), @attempts)
+    some(longest) => @transfer_pieces(writes, longest)
     none => transfer(writes)
   }
 }

@@ -211,6 +211,24 @@ fn Frame.page_changes(self, earlier: Frame, page: Size, mounting: Mounting) -> L
   writes
 }
 
+// This frame's pixels in the write's page, from where the write ends to the bridge's right edge.
+internal fn Frame.rest_of_page(self, write: PageWrite, mounting: Mounting) -> PageWrite {
+  require write.fits(@resolution)
+
+  claim result.bytes.is_empty() or result.is_inside(@resolution)
+  claim every x: Int, y: Int {
+    result.covers(x, y) == (@resolution.has_pixel(x, y) and write.could_run_on_to(x, y))
+  }
+
+  claim every x: Int, y: Int {
+    if result.covers(x, y) { result.lights(x, y) == @is_lit_on_bridge(x, y, mounting) }
+  }
+
+  end = write.address.column + write.bytes.size
+  rest = Region { x: end, y: 0, width: @resolution.width - end, height: @resolution.height }
+  @page_write(rest, write.address.page, mounting)
+}
+
 // The part of a region that lies in one page. Both are in the bridge's coordinates.
 fn Frame.page_write(self, region: Region, page: Size, mounting: Mounting) -> PageWrite {
   require @resolution.has_region(region), page < @resolution.page_count()

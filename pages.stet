@@ -34,6 +34,11 @@ pub spec fn PageWrite.lights(self, x: Int, y: Int) -> Bool {
   @covers(x, y) and has_row(@bytes[x - @address.column], y % 8)
 }
 
+// Whether the pixel is in the write's page and past its end, where added bytes would land.
+pub spec fn PageWrite.could_run_on_to(self, x: Int, y: Int) -> Bool {
+  y >= 0 and y / 8 == @address.page and x >= @address.column + @bytes.size
+}
+
 // A write of just the bytes from `start` up to `end`, to the same places.
 pub fn PageWrite.part(self, start: Size, end: Size) -> PageWrite {
   require start <= end <= @bytes.size
@@ -45,38 +50,8 @@ pub fn PageWrite.part(self, start: Size, end: Size) -> PageWrite {
   PageWrite { address: Address { ..@address, column }, bytes: copy @bytes[start..end] }
 }
 
-// Cuts each write from its left into pieces of this many bytes, of which the last may be shorter.
-pub fn pieces_of(writes: [PageWrite], longest: Length) -> List<PageWrite> {
-  claim every piece in result { 1 <= piece.bytes.size <= longest }
-  claim is_cut_from(result, writes)
-  claim every resolution: Resolution {
-    if every write in writes { write.is_inside(resolution) } {
-      every piece in result { piece.is_inside(resolution) }
-    }
-  }
-
-  var pieces = List<PageWrite>()
-  for at, write in writes {
-    invariant bytes_of(pieces) == bytes_of(writes[..at])
-    invariant every x: Int, y: Int {
-      pixel_written(pieces, x, y) == pixel_written(writes[..at], x, y)
-    }
-
-    added = write.cut(longest)
-    prove every x: Int, y: Int {
-      pixel_written(pieces + added, x, y)
-        == (pixel_written(added, x, y) else pixel_written(pieces, x, y))
-    } by {
-      later_writes_win(pieces, added, x, y)
-    }
-
-    pieces.append(added)
-  }
-
-  pieces
-}
-
-fn PageWrite.cut(self, longest: Length) -> List<PageWrite> {
+// Cuts the write from its left into pieces of this many bytes, of which the last may be shorter.
+pub fn PageWrite.cut(self, longest: Length) -> List<PageWrite> {
   claim every piece in result { 1 <= piece.bytes.size <= longest }
   claim every at in 0..result.size - 1 { result[at].bytes.size == longest }
   claim every piece in result {
@@ -85,10 +60,7 @@ fn PageWrite.cut(self, longest: Length) -> List<PageWrite> {
       and piece.address.column + piece.bytes.size <= @address.column + @bytes.size
   }
 
-  claim bytes_of(result) == @bytes
-  claim every x: Int, y: Int {
-    pixel_written(result, x, y) == if @covers(x, y) { some(@lights(x, y)) } else { none }
-  }
+  claim is_cut_from(result, self)
 
   var pieces = List<PageWrite>(), start: Size = 0
   while start < @bytes.size {
@@ -109,10 +81,11 @@ fn PageWrite.cut(self, longest: Length) -> List<PageWrite> {
   pieces
 }
 
-// Whether the pieces carry the same bytes as the writes, and leave every pixel as those would.
-pub spec fn is_cut_from(pieces: [PageWrite], writes: [PageWrite]) -> Bool {
-  bytes_of(pieces) == bytes_of(writes)
-    and every x: Int, y: Int { pixel_written(pieces, x, y) == pixel_written(writes, x, y) }
+// Whether the pieces carry the same bytes as the write, and leave every pixel as it would.
+pub spec fn is_cut_from(pieces: [PageWrite], write: PageWrite) -> Bool {
+  bytes_of(pieces) == write.bytes and every x: Int, y: Int {
+    pixel_written(pieces, x, y) == if write.covers(x, y) { some(write.lights(x, y)) } else { none }
+  }
 }
 
 // Whether these writes, made in order, leave this pixel lit. It's none if they don't touch it.

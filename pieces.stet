@@ -4,11 +4,73 @@ part of displaybridge
 // A piece used up its attempts, so the call gives up without starting over.
 type PieceFailure { problem: Problem }
 
-// Like `transfer`, but trouble with one piece only costs that piece.
-fn transfer_pieces(pieces: [PageWrite], attempts: Attempts) fails Problem | PieceFailure {
+// Like `transfer`, but trouble with a piece costs at most that piece and the rest of its page.
+fn Panel.transfer_pieces(self, writes: [PageWrite], longest: Length) fails Problem | PieceFailure {
+  proved require every write in writes { write.is_inside(@picture.resolution) }
+
+  // It sends nothing but the writes, in order, and none until the one before it is confirmed.
+  claim never uses Bridge.send except [transfer, Panel.send_write]
+  claim before transfer(cleared) { cleared.is_empty() and Panel.send_write never called }
+  claim before Panel.send_write(_, write) {
+    Panel.send_write never failed and writes.get(Panel.send_write.calls.size) == write
+  }
+
+  claim if succeeds {
+    Panel.send_write never failed and Panel.send_write.calls.size == writes.size
+  }
+
+  claim if succeeds { is_left_in(:on) and has_stayed_on() }
+  claim if succeeds and no_piece_was_damaged() { has_reported(expected_checksum(writes)) }
+
+  transfer([])  // This clears the checksum, and checks the bridge even if there are no writes.
+  var checksum: u32 = 0
+  for at, write in writes {
+    invariant Panel.send_write never failed and Panel.send_write.calls.size == at
+    invariant is_left_in(:on) and has_stayed_on() and has_reported(checksum)
+    invariant if no_piece_was_damaged() { checksum == expected_checksum(writes[..at]) }
+
+    proof crc.crc32_of_concatenation(0, pages.bytes_of(writes[..at]), write.bytes)
+    @send_write(write, longest, edit checksum)
+  }
+}
+
+// A damaged piece may have gained any number of bytes, which land to its right. The write's later
+// pieces draw over some of those columns, and the picture supplies the others. A whole picture's
+// writes reach the edge, so they leave none, and nor does damage to the rest of the page itself.
+fn Panel.send_write(self, write: PageWrite, longest: Length, edit checksum: u32)
+    fails Problem | PieceFailure {
+  proved require write.is_inside(@picture.resolution)
+
+  claim never uses Bridge.send except [send_pieces]
+  claim before send_pieces(pieces) {
+    if send_pieces never called {
+      pages.is_cut_from(pieces, write)
+    } else {
+      send_pieces never failed and @redraws_past(write, pieces)
+    }
+  }
+
+  claim if succeeds {
+    send_pieces never failed
+      and send_pieces.calls.size == if no_piece_was_damaged() { 1 } else { 2 }
+  }
+
+  claim if succeeds and no_piece_was_damaged() {
+    checksum == crc.crc32_of(old checksum, write.bytes)
+  }
+
+  was_damaged = send_pieces(write.cut(longest), @attempts, edit checksum)
+  if was_damaged {
+    rest = @picture.rest_of_page(write, @mounting)
+    _ = send_pieces(rest.cut(longest), @attempts, edit checksum)
+  }
+}
+
+// Returns whether any of them arrived damaged before it arrived intact.
+fn send_pieces(pieces: [PageWrite], attempts: Attempts, edit checksum: u32) -> Bool
+    fails Problem | PieceFailure {
   // It sends nothing but the pieces, in order, and none until the one before it is confirmed.
-  claim never uses Bridge.send except [transfer, send_piece]
-  claim before transfer(writes) { writes.is_empty() and send_piece never called }
+  claim never uses Bridge.send except [send_piece]
   claim before send_piece(piece) {
     send_piece never failed and pieces.get(send_piece.calls.size) == piece
   }
@@ -17,27 +79,27 @@ fn transfer_pieces(pieces: [PageWrite], attempts: Attempts) fails Problem | Piec
     send_piece never failed and send_piece.calls.size == pieces.size
   }
 
-  claim if succeeds { is_left_in(:on) and has_stayed_on() }
+  claim if succeeds { has_stayed_on() and result == not no_piece_was_damaged() }
   claim if succeeds and no_piece_was_damaged() {
-    last Bridge.status returned :ok(status) and status.checksum == expected_checksum(pieces)
+    checksum == crc.crc32_of(old checksum, pages.bytes_of(pieces))
   }
 
-  transfer([])  // This clears the checksum, and checks the bridge even if there are no pieces.
-  var checksum: u32 = 0
+  var was_damaged = false
   for at, piece in pieces {
     invariant send_piece never failed and send_piece.calls.size == at
-    invariant is_left_in(:on) and has_stayed_on()
-    invariant last Bridge.status returned :ok(status) and status.checksum == checksum
-    invariant if no_piece_was_damaged() { checksum == expected_checksum(pieces[..at]) }
+    invariant has_stayed_on() and was_damaged == not no_piece_was_damaged()
+    invariant was_damaged or checksum == crc.crc32_of(old checksum, pages.bytes_of(pieces[..at]))
 
-    proof crc.crc32_of_concatenation(0, pages.bytes_of(pieces[..at]), piece.bytes)
-    send_piece(piece, attempts, edit checksum)
+    proof crc.crc32_of_concatenation(old checksum, pages.bytes_of(pieces[..at]), piece.bytes)
+    if send_piece(piece, attempts, edit checksum) { was_damaged = true }
   }
+
+  was_damaged
 }
 
-// `checksum` follows the bridge's. It isn't cleared between pieces, so that it ends as it would
-// without them.
-fn send_piece(piece: PageWrite, attempts: Attempts, edit checksum: u32)
+// Returns whether it arrived damaged before it arrived intact. `checksum` follows the bridge's. It
+// isn't cleared between pieces, so that it ends as it would without them.
+fn send_piece(piece: PageWrite, attempts: Attempts, edit checksum: u32) -> Bool
     fails Problem | PieceFailure {
   claim before Bridge.send(command) { is_permitted_now(command) }
 
@@ -51,6 +113,7 @@ fn send_piece(piece: PageWrite, attempts: Attempts, edit checksum: u32)
 
   // The piece is confirmed by its CRC, on top of the earlier checksum or the one that damage left.
   claim if succeeds { has_taken(piece, checksum) and has_stayed_on() }
+  claim if succeeds { result == not no_piece_was_damaged() }
   claim if succeeds {
     if no_piece_was_damaged() {
       checksum == crc.crc32_of(old checksum, piece.bytes)
@@ -66,10 +129,10 @@ fn send_piece(piece: PageWrite, attempts: Attempts, edit checksum: u32)
   claim if fails PieceFailure(_) { try_piece.calls.size == attempts }
   claim if fails Problem(problem) { problem is :canceled | :unexpected_mode(_) }
 
-  var is_in_doubt = false, attempt = 1
+  var is_in_doubt = false, was_damaged = false, attempt = 1
   loop {
     invariant attempt <= attempts and try_piece.calls.size == attempt - 1
-    invariant has_stayed_on()
+    invariant has_stayed_on() and was_damaged == not no_piece_was_damaged()
     invariant if is_in_doubt {
       last Bridge.send(command) returned _ and command == :write(piece.bytes)
     }
@@ -80,12 +143,15 @@ fn send_piece(piece: PageWrite, attempts: Attempts, edit checksum: u32)
       any settle failed :wrong_checksum(sums) { checksum == sums.reported }
     }
 
-    return try_piece(piece, edit checksum, edit is_in_doubt) catch problem {
+    try_piece(piece, edit checksum, edit is_in_doubt) catch problem {
       if problem is :canceled | :unexpected_mode(_) { fail problem }
       if attempt == attempts { give_up_on_piece(problem) }
+      if problem is :wrong_checksum(_) { was_damaged = true }
       attempt += 1
       continue
     }
+
+    return was_damaged
   }
 }
 

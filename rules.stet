@@ -122,14 +122,30 @@ spec fn has_taken(piece: PageWrite, checksum: u32) -> Bool {
     and status.checksum == checksum
 }
 
-// The latest commands were a transfer of pieces that were cut from these writes. The claims of
-// `transfer_pieces` and `send_piece` say what it sent and checked.
+spec fn has_reported(checksum: u32) -> Bool {
+  last Bridge.status returned :ok(status) and status.checksum == checksum
+}
+
+// The pieces give the picture's value to each pixel that the write could have run on to, and touch
+// no other.
+spec fn Panel.redraws_past(self, write: PageWrite, pieces: [PageWrite]) -> Bool {
+  every x: Int, y: Int {
+    pages.pixel_written(pieces, x, y)
+      == if @picture.resolution.has_pixel(x, y) and write.could_run_on_to(x, y) {
+        some(@picture.is_lit_on_bridge(x, y, @mounting))
+      } else {
+        none
+      }
+  }
+}
+
+// The latest commands were a transfer of these writes in pieces. The claims in pieces.stet say what
+// it sent and checked.
 spec fn has_delivered_in_pieces(writes: [PageWrite]) -> Bool {
-  last transfer_pieces(pieces, _) returned _
-    and pages.is_cut_from(pieces, writes)
+  last Panel.transfer_pieces(_, sent, _) returned _
+    and sent == writes
     and is_left_in(:on)
-    and last Bridge.status returned :ok(status)
-    and (status.checksum == expected_checksum(writes) or not no_piece_was_damaged())
+    and (has_reported(expected_checksum(writes)) or not no_piece_was_damaged())
 }
 
 // These two say what fits the way that the panel draws, whole or in pieces.
@@ -141,7 +157,7 @@ spec fn Panel.is_undisturbed(self, writes: [PageWrite]) -> Bool {
   if @longest_write is none {
     is_undisturbed(writes)
   } else {
-    transfer_pieces.calls.size == 1 and has_stayed_on()
+    Panel.transfer_pieces.calls.size == 1 and has_stayed_on()
   }
 }
 

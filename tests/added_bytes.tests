@@ -1,8 +1,8 @@
 // Bytes that noise adds to a write run on past its end, into columns that it wasn't meant for.
 import displaybridge { Bridge, Frame, Mounting, Panel, Region, SimulatedBridge }
-import displaybridge { Length, Resolution }
+import displaybridge { Failure, Length, Resolution, TakenWrite }
 import ./helpers { Addition, Areas, Loss, LossyLink, NoisyLink, add_or_panic, block, patched }
-import ./helpers { region_of, speckled, turned, wide_meter, with_lit }
+import ./helpers { bytes_in, region_of, spans_of, speckled, turned, wide_meter, with_lit }
 
 with Bridge = SimulatedBridge.new(wide_meter)
 
@@ -30,6 +30,37 @@ test "beside a damaged region, the screen gets the picture's pixels and not the 
   link.add(1, Addition { after: 1, bytes: [0xff] })
   with Bridge = edit link { panel.show_region(with_lit([wide_meter.whole()]), region) }
   expect Bridge.screen() == with_lit([on_bridge]) and panel.picture == with_lit([region])
+}
+
+test "the rest of the page follows the damaged write, and is cut from its left" {
+  var panel = dark_panel()
+  frame = with_lit([Region { ..block, height: 16 }])
+  Bridge.corrupt_byte(1)
+  panel.show_changes(frame)
+  expect spans_of(Bridge.writes[32..])
+    == [(0, 20, 4), (0, 20, 4), (0, 24, 32), (0, 56, 32), (0, 88, 32), (0, 120, 8), (1, 20, 4)]
+  expect Bridge.screen() == frame
+}
+
+test "each piece of the rest of the page has its own attempts, and costs only itself" {
+  var panel = dark_panel(), link = NoisyLink.new()
+  for nth in [1, 2, 4, 5] { link.add(nth, Addition { after: 1, bytes: [0x81] }) }
+  if each(true, false) {
+    with Bridge = edit link { panel.show_changes(with_lit([block])) }
+    expect Bridge.writes[32..].map(write => write.address.column)
+      == [20, 20, 20, 24, 24, 24, 56, 88, 120]
+    expect Bridge.screen() == with_lit([block])
+  } else {
+    link.add(6, Addition { after: 1, bytes: [0x81] })
+    with Bridge = edit link {
+      expect panel.show_changes(with_lit([block])) fails Failure {
+        problem: :wrong_checksum(_),
+        mode: some(:asleep),
+      }
+    }
+
+    expect Bridge.writes[32..].size == 6
+  }
 }
 
 type Way = show | show_changes | show_regions | commit | restore
@@ -98,4 +129,53 @@ test "whatever bytes are added to any drawing, it leaves the picture on the scre
     expect Bridge.screen() == if mounting == :upright { picture } else { turned(picture) }
     expect panel.picture == picture
   }
+}
+
+test "a damaged piece costs itself and at most the rest of its page" (
+  width: Side,
+  height: Side,
+  areas: Areas,
+  longest: Longest,
+  choice: u8,
+) {
+  resolution = Resolution { width, height }
+  (way, mounting) = (each(Way.all), each(Mounting.all))
+  regions = areas.map(corners => region_of(corners, resolution))
+  with Bridge = SimulatedBridge.new(resolution) {
+    var panel = Panel.new(resolution, attempts: 2, longest, mounting)
+    sound = writes_to_draw(edit panel, way, regions, damaged_byte: none)
+    if sound.is_empty() { return }
+    at = Int(choice) % sound.size
+    damaged = sound[at]
+    noisy = writes_to_draw(edit panel, way, regions, damaged_byte: bytes_in(sound[..at]) + 1)
+
+    // The piece is tried again at once, and nothing else that a sound link takes is left out.
+    expect noisy[..at + 2] == sound[..at + 1] + [damaged]
+    var missing = copy sound[at + 1..], extra = List<TakenWrite>()
+    for write in noisy[at + 2..] {
+      if missing.first() == write { _ = missing.remove(0) } else { extra.push(write) }
+    }
+
+    expect missing.is_empty()
+    end = damaged.address.column + damaged.length
+    expect bytes_in(extra) <= if way is :show | :restore { 0 } else { width - end }
+    for write in extra {
+      expect write.address.page == damaged.address.page and write.address.column >= end
+      expect write.length <= longest
+    }
+  }
+}
+
+// Starts from the same picture each time.
+fn writes_to_draw(
+  edit panel: Panel,
+  way: Way,
+  regions: [Region],
+  damaged_byte: Int?,
+) -> List<TakenWrite> {
+  panel.show(speckled(0, panel.picture.resolution))
+  earlier = Bridge.writes.size
+  if damaged_byte is some(nth) { Bridge.corrupt_byte(nth) }
+  _ = draw(edit panel, way, regions)
+  copy Bridge.writes[earlier..]
 }

@@ -34,7 +34,7 @@ fn lose(nth_command: Int, loss: Loss) {
   }
 }
 
-test "each damaged byte costs one piece" {
+test "in a whole picture, each damaged byte costs one piece" {
   for nth in [5, 100, 500, 900] { Bridge.corrupt_byte(nth) }
   _ = dark_panel(attempts: each(2, 3))
   expect Bridge.writes.size == 36 and bytes_in(Bridge.writes) == 1152
@@ -99,6 +99,13 @@ test "any lost call in each piece costs no bytes, and leaves the checksum as it 
   expect Bridge.screen() == frame and Bridge.checksum == frame.checksum()
 }
 
+test "a lost call in a change doesn't cost the rest of its page" {
+  var panel = dark_panel(attempts: 2), link = LossyLink.new()
+  link.lose(calls_before_pieces + each(1..=2 * calls_in_piece), each(Loss.all))
+  with Bridge = edit link { panel.show_changes(top_line()) }
+  expect spans_of(Bridge.writes[32..]) == [(0, 0, 32), (0, 32, 32)]
+}
+
 test "a lost call before the first piece uses one of the call's attempts" {
   var panel = dark_panel(attempts: 2), link = LossyLink.new()
   link.lose(each(1..=calls_before_pieces), each(Loss.all))
@@ -133,7 +140,8 @@ test "troubles of different kinds share a piece's attempts, and the last one is 
   Bridge.corrupt_byte(1)
   if attempts == 4 {
     panel.show_changes(top_line())
-    expect spans_of(Bridge.writes[32..]) == [(0, 0, 32), (0, 0, 32), (0, 32, 32)]
+    expect spans_of(Bridge.writes[32..])
+      == [(0, 0, 32), (0, 0, 32), (0, 32, 32), (0, 64, 32), (0, 96, 32)]
     expect Bridge.screen() == top_line()
   } else {
     expect panel.show_changes(top_line()) fails Failure { problem, mode: some(:asleep) }
