@@ -196,3 +196,15 @@ pub NoisyLink is Bridge {
     Bridge.send(if is_hidden { command } else { :write(noisy) })
   }
 }
+
+// A link that swallows the nth write, and gives its own answer.
+pub data SwallowedWrite { nth: Int, answer: Bridge.send }
+
+pub SwallowedWrite is Bridge {
+  forward status
+
+  fn send(edit self, command: Command) -> Bridge.send {
+    if command is :write(_) { @nth -= 1 }
+    if command is :write(_) and @nth == 0 { @answer } else { Bridge.send(command) }
+  }
+}

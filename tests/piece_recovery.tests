@@ -3,7 +3,7 @@ import displaybridge { Address, Attempts, Bridge, Command, Failure, Frame, Panel
 import displaybridge { Resolution, SimulatedBridge, TakenWrite }
 import sim
 import tasks
-import ./helpers { DelayedLink, GarbledOnce, Loss, LossyLink }
+import ./helpers { DelayedLink, GarbledOnce, Loss, LossyLink, SwallowedWrite }
 import ./helpers { bytes_in, meter, spans_of, speckled, wide_meter }
 
 with Bridge = SimulatedBridge.new(wide_meter)
@@ -173,18 +173,6 @@ test "a command that's rejected for sleep starts the call over, even in a piece'
   Bridge.fall_asleep_during_command(command_of_write(1) + each(1, 2))
   panel.show_changes(top_line())
   expect Bridge.screen() == top_line() and Bridge.rejected.size == 1
-}
-
-// A link that swallows the nth write, and gives its own answer.
-type SwallowedWrite { nth: Int, answer: Bridge.send }
-
-SwallowedWrite is Bridge {
-  forward status
-
-  fn send(edit self, command: Command) -> Bridge.send {
-    if command is :write(_) { @nth -= 1 }
-    if command is :write(_) and @nth == 0 { @answer } else { Bridge.send(command) }
-  }
 }
 
 test "a write that never arrived is sent again, whatever was answered" {
