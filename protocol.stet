@@ -69,6 +69,10 @@ fn power_down() fails Problem {
 fn transfer(writes: [PageWrite]) fails Problem {
   claim if succeeds { has_delivered(writes) and is_undisturbed(writes) }
 
+  // It neither goes on nor succeeds until the bridge has shown that it took the last write.
+  claim before Bridge.send(_) { is_last_write_taken() }
+  claim if succeeds { is_last_write_taken() }
+
   // Pixels are only called damaged if all were sent, and the bridge's checksum isn't theirs.
   claim if fails :wrong_checksum(_) {
     is_undisturbed(writes)

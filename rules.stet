@@ -90,6 +90,12 @@ spec fn has_delivered(writes: [PageWrite]) -> Bool {
     and status.checksum == expected_checksum(writes)
 }
 
+// If the last command was a write, the bridge has since reported that it used up its address.
+spec fn is_last_write_taken() -> Bool {
+  not (last Bridge.send(command) returned _ and command is :write(_))
+    or is_status_fresh() and last Bridge.status returned :ok(status) and status.address is none
+}
+
 // What a bridge reports if these writes reach it intact, after its checksum was cleared.
 spec fn expected_checksum(writes: [PageWrite]) -> u32 { crc.crc32_of(0, pages.bytes_of(writes)) }
 

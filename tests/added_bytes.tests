@@ -1,8 +1,8 @@
 // Bytes that noise adds to a write run on past its end, into columns that it wasn't meant for.
 import displaybridge { Bridge, Frame, Mounting, Panel, Region, SimulatedBridge }
 import displaybridge { Failure, Length, Resolution, TakenWrite }
-import ./helpers { Addition, Areas, Loss, LossyLink, NoisyLink, add_or_panic, block, patched }
-import ./helpers { bytes_in, region_of, spans_of, speckled, turned, wide_meter, with_lit }
+import ./helpers { Addition, Areas, Loss, LossyLink, NoisyLink, Way, block, bytes_in, draw }
+import ./helpers { region_of, spans_of, speckled, turned, wide_meter, with_lit }
 
 with Bridge = SimulatedBridge.new(wide_meter)
 
@@ -61,32 +61,6 @@ test "each piece of the rest of the page has its own attempts, and costs only it
 
     expect Bridge.writes[32..].size == 6
   }
-}
-
-type Way = show | show_changes | show_regions | commit | restore
-
-// Draws the regions, each from a frame of its own, and returns the picture that should result.
-fn draw(edit panel: Panel, way: Way, regions: [Region]) -> Frame {
-  sources = List.filled_by(regions.size, at => speckled(u8(at + 1), panel.picture.resolution))
-  var picture = copy panel.picture
-  for at, region in regions { picture = patched(picture, sources[at], region) }
-  match way {
-    :show => panel.show(picture)
-    :show_changes => panel.show_changes(picture)
-    :show_regions => for at, region in regions { panel.show_region(sources[at], region) }
-    :commit => {
-      var update = panel.begin_update()
-      for at, region in regions { add_or_panic(edit update, sources[at], region) }
-      panel.commit(take update)
-    }
-    :restore => {
-      picture = panel.picture
-      panel.sleep()
-      panel.switch_on()
-    }
-  }
-
-  picture
 }
 
 type Side = Int where 1 <= it <= 24

@@ -1,6 +1,8 @@
 // Without pieces, a write that's answered as accepted and never arrives.
 import displaybridge { Attempts, Bridge, Failure, Panel, Region, SimulatedBridge }
-import ./helpers { SwallowedWrite, block, wide_meter, with_lit }
+import displaybridge { Mounting }
+import ./helpers { Areas, SwallowedWrite, Way, block, draw, meter, region_of, speckled, turned }
+import ./helpers { wide_meter, with_lit }
 
 with Bridge = SimulatedBridge.new(wide_meter)
 
@@ -33,4 +35,36 @@ test "in the last attempt, a dropped write fails the call as rejected" {
   }
 
   expect Bridge.mode == :asleep
+}
+
+test "wherever a dropped write comes in any drawing, it uses one attempt, as rejected" (
+  areas: Areas,
+  choice: u8,
+) {
+  (way, mounting) = (each(Way.all), each(Mounting.all))
+  attempts: Attempts = each(1, 2)
+  regions = areas.map(corners => region_of(corners, meter))
+  with Bridge = SimulatedBridge.new(meter) {
+    var panel = Panel.new(meter, attempts, mounting: mounting)
+    panel.show(speckled(0))
+    whole = copy Bridge.writes
+    picture = draw(edit panel, way, regions)
+    sound = copy Bridge.writes[whole.size..]
+    if sound.is_empty() { return }
+
+    panel.show(speckled(0))
+    (earlier, at) = (Bridge.writes.size, Int(choice) % sound.size)
+    var link = SwallowedWrite { nth: at + 1, answer: :accepted }
+    if attempts == 1 {
+      with Bridge = edit link {
+        expect draw(edit panel, way, regions) fails Failure { problem: :rejected, .. }
+      }
+
+      expect Bridge.writes[earlier..] == sound[..at] and Bridge.mode == :asleep
+    } else {
+      _ = with Bridge = edit link { draw(edit panel, way, regions) }
+      expect Bridge.writes[earlier..] == sound[..at] + whole
+      expect Bridge.screen() == if mounting == :upright { picture } else { turned(picture) }
+    }
+  }
 }

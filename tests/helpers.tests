@@ -111,6 +111,32 @@ pub fn perform(call: Call, edit panel: Panel) {
   }
 }
 
+pub type Way = show | show_changes | show_regions | commit | restore
+
+// Draws the regions, each from a frame of its own, and returns the picture that should result.
+pub fn draw(edit panel: Panel, way: Way, regions: [Region]) -> Frame {
+  sources = List.filled_by(regions.size, at => speckled(u8(at + 1), panel.picture.resolution))
+  var picture = copy panel.picture
+  for at, region in regions { picture = patched(picture, sources[at], region) }
+  match way {
+    :show => panel.show(picture)
+    :show_changes => panel.show_changes(picture)
+    :show_regions => for at, region in regions { panel.show_region(sources[at], region) }
+    :commit => {
+      var update = panel.begin_update()
+      for at, region in regions { add_or_panic(edit update, sources[at], region) }
+      panel.commit(take update)
+    }
+    :restore => {
+      picture = panel.picture
+      panel.sleep()
+      panel.switch_on()
+    }
+  }
+
+  picture
+}
+
 // A lost request never reaches the bridge. After a lost reply, the bridge has done what was asked.
 pub type Loss = request | reply
 
