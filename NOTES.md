@@ -19,6 +19,7 @@ These hold for every call, with or without pieces, and whichever way up the pane
 - Every drawing clears the checksum first, so `status` gives that of the last drawing. After a region or `show_changes` it's that of the bytes sent, and if there was nothing to send it's 0.
 - An empty region adds no writes. Like any other, it's refused if it lies past the panel's edge.
 - `attempts` applies separately to a call, to each piece, to the shutdown after a call fails, and to the last status if that fails too.
+- A write that the bridge accepts without using up its address counts as rejected. Without pieces, that ends the attempt at once, and the next one draws the whole picture.
 - A call that's canceled isn't retried, and nor is its piece. A `status` that fails is an error like any other, so it too tries to put the panel to sleep.
 
 ### Showing changes
@@ -33,7 +34,6 @@ These hold for every call, with or without pieces, and whichever way up the pane
 - Each trouble uses one of the piece's attempts. So a write that's damaged and also loses its answer uses two attempts, and a lost answer in the last attempt fails the call even though the piece arrived.
 - If a piece uses all of its attempts, the call gives up without starting over, and names the last problem.
 - Finding the bridge no longer on, or trouble before the first piece, uses one of the call's own attempts, and the whole picture is redrawn in pieces. That includes a command that was rejected because the bridge fell asleep, even in a piece's last attempt.
-- A write that the bridge accepts without using up its address counts as rejected.
 - If no byte was damaged, the checksum ends as it would without pieces, even if calls were lost. After a damaged byte it also covers the damaged piece, and the rest of the page if that was drawn.
 
 ### Upside-down panels

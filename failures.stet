@@ -13,7 +13,7 @@ pub data Failure {
 pub type Problem =
   | no_answer                 // The link is down, or a call timed out.
   | canceled                  // The calling task was canceled.
-  | rejected                  // The bridge rejected a command, or didn't take a piece.
+  | rejected                  // The bridge rejected a command, or didn't take a write.
   | unexpected_mode(Mode)     // The bridge reported a mode that the driver hadn't put it in.
   | wrong_address             // The bridge wasn't holding the address that it had been sent.
   | wrong_checksum(Mismatch)  // Pixels were damaged on their way.

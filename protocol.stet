@@ -80,13 +80,18 @@ fn transfer(writes: [PageWrite]) fails Problem {
       and status.checksum != expected_checksum(writes)
   }
 
+  // Each status both confirms one write and permits the next address.
   send(:clear_checksum)
+  var status = confirm(:on)
   for write in writes {
-    send(:set_page(write.address))
+    send_now(:set_page(write.address))
     send(:write(write.bytes), at: write.address)
+    status = confirm(:on)
+
+    // The checksum can't show that a write is missing, since some bytes leave it as it was.
+    if status.address is not none { fail :rejected }
   }
 
-  expected = pages.checksum_of(writes)
-  reported = confirm(:on).checksum
+  (expected, reported) = (pages.checksum_of(writes), status.checksum)
   if reported != expected { fail :wrong_checksum(Mismatch { expected, reported }) }
 }

@@ -43,7 +43,10 @@ test "wherever a dropped write comes in any drawing, it uses one attempt, as rej
 ) {
   (way, mounting) = (each(Way.all), each(Mounting.all))
   attempts: Attempts = each(1, 2)
-  regions = areas.map(corners => region_of(corners, meter))
+
+  // Each `show_region` is a drawing of its own.
+  used = if way == :show_regions { areas.first_items(1) } else { areas[..] }
+  regions = used.map(corners => region_of(corners, meter))
   with Bridge = SimulatedBridge.new(meter) {
     var panel = Panel.new(meter, attempts, mounting: mounting)
     panel.show(speckled(0))
