@@ -19,6 +19,16 @@ test "a corrupted byte is noticed and drawn again" {
   expect Bridge.send(:clear_checksum).calls.size == 2
 }
 
+test "damage that the checksum shows after one write is drawn again, though the next hides it" {
+  // Five bytes in a row that are flipped in this way leave a CRC-32 as it was. These begin in one
+  // page of 6 bytes and end in the next.
+  first = each(0, 6) + each(3..=6)
+  flips: List<u8> = [0x41, 0x06, 0x71, 0xdb, 0x01]
+  for at, bits in flips { Bridge.corrupt_byte(first + at, flips: bits) }
+  _ = running_panel(attempts: 2)
+  expect Bridge.screen() == speckled(0) and Bridge.writes[3..] == Bridge.writes[..3]
+}
+
 test "a bridge that falls asleep between commands is sent nothing that it would reject" {
   Bridge.fall_asleep_after_command(each(1..=commands_in_first_frame))
   _ = running_panel()
