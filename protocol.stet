@@ -73,11 +73,12 @@ fn transfer(writes: [PageWrite]) fails Problem {
   claim before Bridge.send(_) { is_last_write_taken() }
   claim if succeeds { is_last_write_taken() }
 
-  // Pixels are only called damaged if all were sent, and the bridge's checksum isn't theirs.
+  // The checksum has to be right after every write, since later damage can hide earlier damage.
+  claim if succeeds { has_matched_after_each(writes) }
+
+  // Pixels are only called damaged if all were sent, and one of those checksums was wrong.
   claim if fails :wrong_checksum(_) {
-    is_undisturbed(writes)
-      and last Bridge.status returned :ok(status)
-      and status.checksum != expected_checksum(writes)
+    is_undisturbed(writes) and not has_matched_after_each(writes)
   }
 
   // Each status both confirms one write and permits the next address.

@@ -96,6 +96,15 @@ spec fn is_last_write_taken() -> Bool {
     or is_status_fresh() and last Bridge.status returned :ok(status) and status.address is none
 }
 
+// Once it was cleared, and again after each write, the bridge's checksum was that of the writes so
+// far. A transfer reads the status before each command and after the last.
+spec fn has_matched_after_each(writes: [PageWrite]) -> Bool {
+  Bridge.status.calls.size == 2 + 2 * writes.size and every count in 0..=writes.size {
+    Bridge.status.calls[1 + 2 * count].result is :ok(status)
+      and status.checksum == expected_checksum(writes[..count])
+  }
+}
+
 // What a bridge reports if these writes reach it intact, after its checksum was cleared.
 spec fn expected_checksum(writes: [PageWrite]) -> u32 { crc.crc32_of(0, pages.bytes_of(writes)) }
 
