@@ -83,16 +83,27 @@ fn transfer(writes: [PageWrite]) fails Problem {
 
   // Each status both confirms one write and permits the next address.
   send(:clear_checksum)
-  var status = confirm(:on)
-  for write in writes {
+  var expected: u32 = 0, mismatch = mismatch_in(confirm(:on), expected)
+  for at, write in writes {
+    invariant expected == expected_checksum(writes[..at])
+    invariant Bridge.status.calls.size == 2 + 2 * at
+    invariant (mismatch is none) == has_matched_after_each(writes[..at])
+    invariant mismatch is not none or has_reported(expected)
+
+    proof crc.crc32_of_concatenation(0, pages.bytes_of(writes[..at]), write.bytes)
     send_now(:set_page(write.address))
     send(:write(write.bytes), at: write.address)
     status = confirm(:on)
 
     // The checksum can't show that a write is missing, since some bytes leave it as it was.
     if status.address is not none { fail :rejected }
+    expected = crc.crc32(expected, write.bytes)
+    mismatch = mismatch_in(status, expected) else mismatch
   }
 
-  (expected, reported) = (pages.checksum_of(writes), status.checksum)
-  if reported != expected { fail :wrong_checksum(Mismatch { expected, reported }) }
+  if mismatch is some(latest) { fail :wrong_checksum(latest) }
+}
+
+fn mismatch_in(status: Status, expected: u32) -> Mismatch? {
+  if status.checksum == expected { none } else { Mismatch { expected, reported: status.checksum } }
 }
