@@ -178,18 +178,16 @@ pub DelayedLink is Bridge {
   }
 }
 
-// A link that replaces the first address that it carries.
-pub data GarbledOnce { address: Address? }
+// A link that replaces the nth address that it carries.
+pub data GarbledOnce { address: Address, nth: Int = 1 }
 
 pub GarbledOnce is Bridge {
   forward status
 
   fn send(edit self, command: Command) -> Bridge.send {
-    if command is :set_page(_) and @address.take() is some(garbled) {
-      return Bridge.send(:set_page(garbled))
-    }
-
-    Bridge.send(command)
+    :set_page(_) = command else return Bridge.send(command)
+    @nth -= 1
+    Bridge.send(if @nth == 0 { :set_page(@address) } else { command })
   }
 }
 

@@ -1,0 +1,68 @@
+// The checksum doesn't show where bytes went, so a write has to wait for the right address.
+import displaybridge { Address, Bridge, Frame, Length, Mounting, Panel, Region, Resolution }
+import displaybridge { SimulatedBridge }
+import ./helpers { GarbledOnce, block, patched, speckled, turned, wide_meter, with_lit }
+
+with Bridge = SimulatedBridge.new(wide_meter)
+
+test "nothing is written at a column that was damaged toward the left" {
+  var panel = Panel.new(wide_meter)
+  panel.show(Frame.new(wide_meter))
+  var link = GarbledOnce { address: Address { page: 0, column: 19, rows: 0xff } }
+  with Bridge = edit link { panel.show_changes(with_lit([block])) }
+  expect Bridge.writes[8..] == Bridge.writes[..8] and Bridge.screen() == with_lit([block])
+}
+
+// Either way up, this region is two writes, with room for each part of their addresses to go wrong
+// in both directions.
+const small = Resolution { width: 6, height: 32 }
+const middle = Region { x: 2, y: 12, width: 2, height: 8 }
+
+const addresses: List<Address> = [
+  Address { page: 1, column: 2, rows: 0xf0 },
+  Address { page: 2, column: 2, rows: 0x0f },
+]
+
+// The address with another page or column, inside the panel or just past it, or other rows.
+fn each_change_to(sent: Address) -> Address {
+  match each(0..3) {
+    0 => Address { ..sent, page: each(0..=4) }
+    1 => Address { ..sent, column: each(0..=6) }
+    else => Address { ..sent, rows: each(sent.rows ^ (u8(1) << each(0..8)), ~sent.rows, 0, 0xff) }
+  }
+}
+
+fn expect_no_write_at(garbled: Address, nth: Int, longest_write: Length?, mounting: Mounting) {
+  with Bridge = SimulatedBridge.new(small) {
+    var panel = Panel.new(small, attempts: 2, longest_write, mounting)
+    panel.show(speckled(0, small))
+    whole = copy Bridge.writes
+    var link = GarbledOnce { address: garbled, nth }
+    with Bridge = edit link { panel.show_region(speckled(1, small), middle) }
+
+    taken = Bridge.writes[whole.size..]
+    if longest_write is none and garbled != addresses[nth - 1] {
+      expect taken[..nth - 1].map(write => write.address) == addresses[..nth - 1]
+      expect taken[nth - 1..] == whole
+    } else {
+      expect taken.map(write => write.address) == addresses
+    }
+
+    picture = patched(speckled(0, small), speckled(1, small), middle)
+    expect Bridge.screen() == if mounting == :upright { picture } else { turned(picture) }
+  }
+}
+
+test "nothing is written at an address with any one part wrong, in either direction" {
+  nth = each(1, 2)
+  garbled = each_change_to(addresses[nth - 1])
+  expect_no_write_at(garbled, nth, each<Length?>(none, 2), each(Mounting.all))
+}
+
+type Page = Size where it <= 4
+type Column = Size where it <= 6
+
+test "nor at one with several parts wrong" (page: Page, column: Column, rows: u8) {
+  garbled = Address { page, column, rows }
+  expect_no_write_at(garbled, each(1, 2), each<Length?>(none, 2), each(Mounting.all))
+}
