@@ -161,8 +161,6 @@ pub fn Panel.status(edit self) -> Status fails Failure uses Bridge {
 // Makes the panel show the picture, which `changes` have already been applied to. They're all that
 // is sent, unless the bridge may have lost the rest.
 fn Panel.draw(edit self, changes: [PageWrite]) fails Failure {
-  proved require every write in changes { write.is_inside(@picture.resolution) }
-
   claim identical(self, Panel { ..old self, is_confirmed: succeeds })
   claim if succeeds {
     last Panel.deliver(_, writes) returned _ and @has_delivered(writes)
@@ -177,8 +175,6 @@ fn Panel.draw(edit self, changes: [PageWrite]) fails Failure {
 }
 
 fn Panel.draw_once(edit self, changes: [PageWrite]) fails Problem | PieceFailure {
-  proved require every write in changes { write.is_inside(@picture.resolution) }
-
   claim identical(self, Panel { ..old self, is_confirmed: succeeds })
   claim if succeeds {
     last Panel.deliver(_, writes) returned _ and @has_delivered(writes)
@@ -200,8 +196,6 @@ fn Panel.draw_once(edit self, changes: [PageWrite]) fails Problem | PieceFailure
 
 // Sends the writes to a bridge that's on, in pieces if the panel has a longest write.
 fn Panel.deliver(self, writes: [PageWrite]) fails Problem | PieceFailure {
-  proved require every write in writes { write.is_inside(@picture.resolution) }
-
   claim if succeeds { @has_delivered(writes) and @is_undisturbed(writes) }
   claim before send_piece(_, attempts) { attempts == @attempts }
 

@@ -213,8 +213,6 @@ fn Frame.page_changes(self, earlier: Frame, page: Size, mounting: Mounting) -> L
 
 // This frame's pixels in the write's page, from where the write ends to the bridge's right edge.
 internal fn Frame.rest_of_page(self, write: PageWrite, mounting: Mounting) -> PageWrite {
-  require write.fits(@resolution)
-
   claim result.bytes.is_empty() or result.is_inside(@resolution)
   claim every x: Int, y: Int {
     result.covers(x, y) == (@resolution.has_pixel(x, y) and write.could_run_on_to(x, y))
@@ -224,6 +222,7 @@ internal fn Frame.rest_of_page(self, write: PageWrite, mounting: Mounting) -> Pa
     if result.covers(x, y) { result.lights(x, y) == @is_lit_on_bridge(x, y, mounting) }
   }
 
+  if not write.fits(@resolution) { panic("a write lies inside its panel") }
   end = write.address.column + write.bytes.size
   rest = Region { x: end, y: 0, width: @resolution.width - end, height: @resolution.height }
   @page_write(rest, write.address.page, mounting)

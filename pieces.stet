@@ -6,8 +6,6 @@ type PieceFailure { problem: Problem }
 
 // Like `transfer`, but trouble with a piece costs at most that piece and the rest of its page.
 fn Panel.transfer_pieces(self, writes: [PageWrite], longest: Length) fails Problem | PieceFailure {
-  proved require every write in writes { write.is_inside(@picture.resolution) }
-
   // It sends nothing but the writes, in order, and none until the one before it is confirmed.
   claim never uses Bridge.send except [transfer, Panel.send_write]
   claim before transfer(cleared) { cleared.is_empty() and Panel.send_write never called }
@@ -39,8 +37,6 @@ fn Panel.transfer_pieces(self, writes: [PageWrite], longest: Length) fails Probl
 // writes reach the edge, so they leave none, and nor does damage to the rest of the page itself.
 fn Panel.send_write(self, write: PageWrite, longest: Length, edit checksum: u32)
     fails Problem | PieceFailure {
-  proved require write.is_inside(@picture.resolution)
-
   claim never uses Bridge.send except [send_pieces]
   claim before send_pieces(pieces) {
     if send_pieces never called {
@@ -53,6 +49,10 @@ fn Panel.send_write(self, write: PageWrite, longest: Length, edit checksum: u32)
   claim if succeeds {
     send_pieces never failed
       and send_pieces.calls.size == if no_piece_was_damaged() { 1 } else { 2 }
+  }
+
+  claim if succeeds {
+    has_stayed_on() and is_confirmed_if_sent(old checksum, checksum)
   }
 
   claim if succeeds and no_piece_was_damaged() {
@@ -79,7 +79,11 @@ fn send_pieces(pieces: [PageWrite], attempts: Attempts, edit checksum: u32) -> B
     send_piece never failed and send_piece.calls.size == pieces.size
   }
 
-  claim if succeeds { has_stayed_on() and result == not no_piece_was_damaged() }
+  claim if succeeds {
+    has_stayed_on() and is_confirmed_if_sent(old checksum, checksum)
+  }
+
+  claim if succeeds { result == not no_piece_was_damaged() }
   claim if succeeds and no_piece_was_damaged() {
     checksum == crc.crc32_of(old checksum, pages.bytes_of(pieces))
   }
@@ -87,7 +91,8 @@ fn send_pieces(pieces: [PageWrite], attempts: Attempts, edit checksum: u32) -> B
   var was_damaged = false
   for at, piece in pieces {
     invariant send_piece never failed and send_piece.calls.size == at
-    invariant has_stayed_on() and was_damaged == not no_piece_was_damaged()
+    invariant has_stayed_on() and is_confirmed_if_sent(old checksum, checksum)
+    invariant was_damaged == not no_piece_was_damaged()
     invariant was_damaged or checksum == crc.crc32_of(old checksum, pages.bytes_of(pieces[..at]))
 
     proof crc.crc32_of_concatenation(old checksum, pages.bytes_of(pieces[..at]), piece.bytes)

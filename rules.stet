@@ -141,6 +141,13 @@ spec fn has_reported(checksum: u32) -> Bool {
   last Bridge.status returned :ok(status) and status.checksum == checksum
 }
 
+// The last call was a status, which said that the bridge was on and had the later checksum. Or else
+// there was nothing to send, and nothing has changed.
+spec fn is_confirmed_if_sent(earlier: u32, later: u32) -> Bool {
+  is_left_in(:on) and has_reported(later)
+    or Bridge.send never called and Bridge.status never called and later == earlier
+}
+
 // The pieces give the picture's value to each pixel that the write could have run on to, and touch
 // no other.
 spec fn Panel.redraws_past(self, write: PageWrite, pieces: [PageWrite]) -> Bool {
