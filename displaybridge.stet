@@ -44,6 +44,10 @@ pub unique type Panel {
   }
 
   claim every pub method {
+    before Bridge.send(command) { command is not :write(_) or is_holding_sent_address() }
+  }
+
+  claim every pub method {
     before Bridge.send(command) { is_short_enough(command, (old self).longest_write) }
   }
 

@@ -107,6 +107,7 @@ fn send_pieces(pieces: [PageWrite], attempts: Attempts, edit checksum: u32) -> B
 fn send_piece(piece: PageWrite, attempts: Attempts, edit checksum: u32) -> Bool
     fails Problem | PieceFailure {
   claim before Bridge.send(command) { is_permitted_now(command) }
+  claim before Bridge.send(command) { command is not :write(_) or is_holding_sent_address() }
 
   // It sends only this piece, and only writes while the bridge is holding the piece's address.
   claim before Bridge.send(command) {

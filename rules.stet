@@ -32,6 +32,15 @@ spec fn stays_inside(command: Command, resolution: Resolution) -> Bool {
   }
 }
 
+// The last command set an address, and the bridge has since reported holding that very one.
+spec fn is_holding_sent_address() -> Bool {
+  is_status_fresh()
+    and last Bridge.send(command) returned _
+    and command is :set_page(sent)
+    and last Bridge.status returned :ok(status)
+    and status.address == sent
+}
+
 spec fn is_short_enough(command: Command, longest_write: Length?) -> Bool {
   if command is :write(bytes) and longest_write is some(longest) { bytes.size <= longest }
 }
