@@ -1,5 +1,6 @@
 import displaybridge { Address, Bridge, Frame, Panel, Resolution, SimulatedBridge, WrongResolution }
-import ./helpers { commands_sent, meter, speckled }
+import displaybridge { Command, Failure, Mounting }
+import ./helpers { commands_sent, meter, speckled, wide_meter }
 
 with Bridge = SimulatedBridge.new(meter)
 
@@ -52,6 +53,23 @@ test "a frame of another size is refused, and nothing is sent" {
   expect panel.show(speckled(1, given)) fails WrongResolution { expected: meter, given }
   expect Bridge.send never called
   expect panel.picture == Frame.new(meter)
+}
+
+test "a panel that's taller than the simulated bridge fails, even within the last page" {
+  (resolution, mounting) = (Resolution { ..wide_meter, height: 60 }, each(Mounting.all))
+  with Bridge = SimulatedBridge.new(resolution) {
+    Panel.new(resolution, mounting: mounting).show(Frame.new(resolution))
+    expect Bridge.rejected.is_empty()
+
+    var panel = Panel.new(wide_meter, mounting: mounting)
+    expect panel.show(Frame.new(wide_meter)) fails Failure {
+      problem: :rejected,
+      mode: some(:asleep),
+    }
+
+    last_page = Command.set_page(Address { page: 7, column: 0, rows: 0xff })
+    expect Bridge.mode == :asleep and Bridge.rejected == [last_page, last_page, last_page]
+  }
 }
 
 test "a kiosk's panel is drawn, with a corrupted byte near its end" {
