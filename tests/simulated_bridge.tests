@@ -59,6 +59,29 @@ test "nothing is accepted outside the panel" {
   expect Bridge.send(:write([1, 1])) == :rejected
 }
 
+type Height = Int where 1 <= it <= 24
+
+test "an address is accepted just if its page and all of its rows are inside" (
+  height: Height,
+  rows: u8,
+) {
+  address = Address { page: each(0..=3), column: 0, rows: each(rows, 0, u8(1) << each(0..8)) }
+  var is_inside = address.page * 8 < height
+  for y in height..32 {
+    if y / 8 == address.page and (address.rows & (u8(1) << (y % 8))) != 0 { is_inside = false }
+  }
+
+  with Bridge = SimulatedBridge.new(Resolution { width: 3, height }) {
+    bring_to(:on)
+    if is_inside {
+      expect Bridge.send(:set_page(address)) == :accepted and Bridge.address == address
+    } else {
+      expect Bridge.send(:set_page(address)) == :rejected and Bridge.address is none
+      expect Bridge.rejected == [:set_page(address)]
+    }
+  }
+}
+
 test "a write changes only the rows in its address" {
   bring_to(:on)
   send_all([:set_page(Address { page: 0, column: 1, rows: 0xc0 }), :write([0xff, 0x7f])])
