@@ -114,13 +114,20 @@ fn SimulatedBridge.accepts(self, command: Command) -> Bool {
     :wake => @mode == :asleep
     :display_on | :sleep => @mode == :awake
     :display_off | :clear_checksum => @mode == :on
-    :set_page(to) =>
-      @mode == :on and to.page * 8 < @resolution.height and to.column < @resolution.width
+    :set_page(to) => @mode == :on and @is_inside(to)
     :write(bytes) => @mode == :on
       and @address is some(to)
       and to.column + bytes.size <= @resolution.width
       and not (@longest_write is some(longest) and bytes.size > longest)
   }
+}
+
+// The last page may be only partly visible, so the address's rows matter as well as its page.
+fn SimulatedBridge.is_inside(self, address: Address) -> Bool {
+  rows_left = @resolution.height - address.page * 8
+  address.column < @resolution.width
+    and rows_left > 0
+    and (rows_left >= 8 or (address.rows >> rows_left) == 0)
 }
 
 fn SimulatedBridge.obey(edit self, command: Command) {
@@ -148,7 +155,7 @@ fn SimulatedBridge.store(edit self, address: Address, offset: Int, sent: u8) {
   @checksum = add_to_crc32(@checksum, byte)
   for row in 0..8 {
     y = address.page * 8 + row
-    if y < @resolution.height and ((address.rows >> row) & 1) == 1 {
+    if ((address.rows >> row) & 1) == 1 {
       @pixels[y * @resolution.width + address.column + offset] = ((byte >> row) & 1) == 1
     }
   }

@@ -85,7 +85,7 @@ test "an address is accepted just if its page and all of its rows are inside" (
 test "a write changes only the rows in its address" {
   bring_to(:on)
   send_all([:set_page(Address { page: 0, column: 1, rows: 0xc0 }), :write([0xff, 0x7f])])
-  send_all([:set_page(Address { page: 1, column: 0, rows: 0xff }), :write([0xfe])])
+  send_all([:set_page(Address { page: 1, column: 0, rows: 0x03 }), :write([0xfe])])
   expect "{Bridge.screen()}" == "...\n".repeat(6) + ".##\n.#.\n...\n#.."
 }
 
