@@ -22,7 +22,8 @@ pub data Status {
 }
 
 // A program provides this port over its serial link. Calls have to reach the chip in order, so a
-// command that has timed out mustn't arrive after a later call.
+// command that has timed out mustn't arrive after a later call. The driver believes every answer,
+// so the provider has to check each one, and report a damaged one as `:link_down`.
 pub port Bridge {
   send(command: Command) within 1s -> accepted | rejected | link_down
 

@@ -51,6 +51,16 @@ test "the status is the bridge's own, and reading it sends no command" {
   expect Bridge.send never called
 }
 
+test "a status that wrongly says asleep is believed, unless the provider reports it as no answer" {
+  var panel = Panel.new(meter)
+  panel.switch_on()
+  is_checked = each(true, false)
+  damaged = Status { mode: :asleep, address: none, checksum: 0 }
+  Bridge.status.answer_next(if is_checked { :link_down } else { :ok(damaged) })
+  panel.sleep()
+  expect Bridge.mode == if is_checked { :asleep } else { :on }
+}
+
 test "a restarted host carries on from whichever mode it finds" {
   for command in [Command.wake, :display_on][..each(0..=2)] { _ = Bridge.send(command) }
   var panel = Panel.new(meter)
