@@ -1,7 +1,7 @@
 # Notes
 
 ## Open questions
-- **Is `frame.checksum(panel.mounting)` the right way to get a frame's checksum on an upside-down panel?** SPEC.md says that the driver's checksum for a frame equals the bridge's, and the ticket on upside-down panels doesn't mention checksums. The bridge sums the turned bytes, and a frame doesn't know which panel it's for, so the call takes the mounting to keep rule 5. A plain `frame.checksum()` still means an upright panel, so a program that compares it with `status` has to add the argument. The driver's own check of each drawing needs nothing.
+None.
 
 ## What must always hold
 These hold for every call, with or without pieces, and whichever way up the panel is mounted.
@@ -11,7 +11,7 @@ These hold for every call, with or without pieces, and whichever way up the pane
 4. Updating a region changes every pixel in it, and no other.
 5. If no byte was corrupted, the driver's checksum for a frame, given the panel's mounting, is the one that the bridge reports. A picture that arrived damaged is never reported as shown.
 6. After any error, the panel is left in a known mode.
-7. When a drawing succeeds, someone looking at the panel sees exactly the picture, the right way up, however little was sent, as far as the checksum can show damage.
+7. When a drawing succeeds, someone looking at the panel sees exactly the picture, the right way up, however little was sent, as far as the checksum can show damage. It never leaves damage on the screen that the bridge's checksum or address had shown.
 8. If the panel was given a `longest_write`, no write is ever longer.
 9. Unless a panel was made as upside down, nothing that it sends is turned.
 
@@ -53,7 +53,7 @@ These hold for every call, with or without pieces, and whichever way up the pane
 - **A deadline isn't always reported as `:canceled`.** One that passes in the last attempt of a call or a piece, as it always does with `attempts: 1`, gives `:no_answer`. The panel is put to sleep either way.
 - **The bridge can fall asleep just as a command is on its way.** The driver reads the status before every command and takes that as the current mode. So a bridge that falls asleep between the read and the command rejects that one command, and the driver recovers.
 - **A dead link, or a bridge that won't obey, can't be put to sleep.** The failure gives the mode that the bridge last reported, or says that it's unknown, and the next call starts by asking again.
-- **Damage that leaves the checksum unchanged goes unnoticed,** since the chip has no way to read pixels back. Flipping five bytes in a row of one write by 41 06 71 db 01 gives the same CRC-32, and the drawing is reported as shown.
+- **Damage that leaves the checksum unchanged goes unnoticed,** since the chip has no way to read pixels back. Flipping five bytes in a row of one write by 41 06 71 db 01 gives the same CRC-32, and the drawing is reported as shown. So can missing or added bytes, such as dark columns while the checksum is ffffffff.
 - **The bridge's answers are believed.** If noise makes a status say that it's asleep, `sleep` succeeds with the display on. README.md asks the provider to check each answer, and to report a damaged one as no answer.
 - **The shutdown after a cancel has 5 seconds,** which is enough for its five calls on any link. If a very slow link also loses one, the display still goes off, given two attempts, but the mode is reported as unknown. The task's other cleanups share those seconds, so a drawing that outlasts an `as_cleanup` gets no shutdown at all. Only the program can allow longer, as README.md shows.
 - **The chip's commands are invented here,** as are the pages of eight rows and the CRC-32, since SPEC.md gives none. The driver stops at whole commands, and the program that uses it puts them on its serial link.
