@@ -53,7 +53,7 @@ These hold for every call, with or without pieces, and whichever way up the pane
 - **A deadline isn't always reported as `:canceled`.** One that passes in the last attempt of a call or a piece, as it always does with `attempts: 1`, gives `:no_answer`. The panel is put to sleep either way.
 - **The bridge can fall asleep just as a command is on its way.** The driver reads the status before every command and takes that as the current mode. So a bridge that falls asleep between the read and the command rejects that one command, and the driver recovers.
 - **A dead link, or a bridge that won't obey, can't be put to sleep.** The failure gives the mode that the bridge last reported, or says that it's unknown, and the next call starts by asking again.
-- **Damage that leaves the checksum unchanged goes unnoticed,** since the chip has no way to read pixels back. Flipping five bytes in a row of one write by 41 06 71 db 01 gives the same CRC-32, and the drawing is reported as shown. So can missing or added bytes, such as dark columns while the checksum is ffffffff.
+- **Damage that leaves the checksum unchanged goes unnoticed,** since the chip has no way to read pixels back. Flipping five bytes in a row of one write by 41 06 71 db 01 gives the same CRC-32, and the drawing is reported as shown. Missing or added bytes can leave it unchanged too, as dark columns do while it's ffffffff.
 - **The bridge's answers are believed.** If noise makes a status say that it's asleep, `sleep` succeeds with the display on. README.md asks the provider to check each answer, and to report a damaged one as no answer.
 - **The shutdown after a cancel has 5 seconds,** which is enough for its five calls on any link. If a very slow link also loses one, the display still goes off, given two attempts, but the mode is reported as unknown. The task's other cleanups share those seconds, so a drawing that outlasts an `as_cleanup` gets no shutdown at all. Only the program can allow longer, as README.md shows.
 - **The chip's commands are invented here,** as are the pages of eight rows and the CRC-32, since SPEC.md gives none. The driver stops at whole commands, and the program that uses it puts them on its serial link.

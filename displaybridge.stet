@@ -201,6 +201,7 @@ fn Panel.draw_once(edit self, changes: [PageWrite]) fails Problem | PieceFailure
 // Sends the writes to a bridge that's on, in pieces if the panel has a longest write.
 fn Panel.deliver(self, writes: [PageWrite]) fails Problem | PieceFailure {
   claim if succeeds { @has_delivered(writes) and @is_undisturbed(writes) }
+  claim if succeeds and @longest_write is none { transfer(writes) returned _ }
   claim before send_piece(_, attempts) { attempts == @attempts }
 
   match @longest_write {

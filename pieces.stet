@@ -32,9 +32,10 @@ fn Panel.transfer_pieces(self, writes: [PageWrite], longest: Length) fails Probl
   }
 }
 
-// A damaged piece may have gained any number of bytes, which land to its right. The write's later
-// pieces draw over some of those columns, and the picture supplies the others. A whole picture's
-// writes reach the edge, so they leave none, and nor does damage to the rest of the page itself.
+// Sends a write in pieces. A damaged one may have gained any number of bytes, which land to its
+// right. The write's later pieces draw over some of those, and the rest of the page covers the
+// others. That rest is empty if the write reaches the edge, as a whole picture's do. It ends at the
+// edge itself, so damage to it needs no more than its own pieces.
 fn Panel.send_write(self, write: PageWrite, longest: Length, edit checksum: u32)
     fails Problem | PieceFailure {
   claim never uses Bridge.send except [send_pieces]
