@@ -1,8 +1,10 @@
 // Bytes that noise adds to a write run on past its end, into columns that it wasn't meant for.
-import displaybridge { Bridge, Frame, Mounting, Panel, Region, SimulatedBridge }
-import displaybridge { Failure, Length, Resolution, TakenWrite }
-import ./helpers { Addition, Areas, Loss, LossyLink, NoisyLink, Way, block, bytes_in, draw }
-import ./helpers { region_of, spans_of, speckled, turned, wide_meter, with_lit }
+import displaybridge { Bridge, Failure, Frame, Length, Mounting, Panel, Region, Resolution }
+import displaybridge { SimulatedBridge, TakenWrite }
+import ./helpers/calls { Way, draw }
+import ./helpers/links { Addition, Loss, LossyLink, NoisyLink }
+import ./helpers/pictures { Areas, block, region_of, speckled, turned, wide_meter, with_lit }
+import ./helpers/traffic { bytes_in, spans_of }
 
 with Bridge = SimulatedBridge.new(wide_meter)
 

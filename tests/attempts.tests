@@ -1,6 +1,8 @@
 // Each call, and the shutdown after it fails, gets exactly the panel's number of attempts.
 import displaybridge { Attempts, Bridge, Failure, Length, Mode, Panel, SimulatedBridge }
-import ./helpers { Call, Loss, LossyLink, meter, perform, running_panel, speckled }
+import ./helpers/calls { Call, perform, running_panel }
+import ./helpers/links { Loss, LossyLink }
+import ./helpers/pictures { meter, speckled }
 
 with Bridge = SimulatedBridge.new(meter)
 

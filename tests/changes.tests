@@ -1,6 +1,7 @@
 import displaybridge { Bridge, Failure, Frame, Panel, Region, Resolution, SimulatedBridge }
 import displaybridge { WrongResolution }
-import ./helpers { bytes_in, spans_of, speckled, wide_meter }
+import ./helpers/pictures { speckled, wide_meter }
+import ./helpers/traffic { bytes_in, spans_of }
 
 with Bridge = SimulatedBridge.new(wide_meter)
 

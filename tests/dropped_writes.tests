@@ -1,8 +1,8 @@
 // Without pieces, a write that's answered as accepted and never arrives.
-import displaybridge { Attempts, Bridge, Failure, Panel, Region, SimulatedBridge }
-import displaybridge { Mounting }
-import ./helpers { Areas, SwallowedWrite, Way, block, draw, meter, region_of, speckled, turned }
-import ./helpers { wide_meter, with_lit }
+import displaybridge { Attempts, Bridge, Failure, Mounting, Panel, Region, SimulatedBridge }
+import ./helpers/calls { Way, draw }
+import ./helpers/links { SwallowedWrite }
+import ./helpers/pictures { Areas, block, meter, region_of, speckled, turned, wide_meter, with_lit }
 
 with Bridge = SimulatedBridge.new(wide_meter)
 

@@ -1,6 +1,7 @@
-import displaybridge { Address, Bridge, Frame, Panel, Resolution, SimulatedBridge, WrongResolution }
-import displaybridge { Command, Failure, Mounting }
-import ./helpers { commands_sent, meter, speckled, wide_meter }
+import displaybridge { Address, Bridge, Command, Failure, Frame, Mounting, Panel, Resolution }
+import displaybridge { SimulatedBridge, WrongResolution }
+import ./helpers/pictures { meter, speckled, wide_meter }
+import ./helpers/traffic { commands_sent }
 
 with Bridge = SimulatedBridge.new(meter)
 

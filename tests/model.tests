@@ -1,8 +1,10 @@
 // Long mixes of calls and faults, checked against a frame that's drawn a pixel at a time.
-import displaybridge { Attempts, Bridge, Failure, Frame, Length, Panel, Region, SimulatedBridge }
-import displaybridge { Mounting, Update }
-import ./helpers { Loss, LossyLink, add_or_panic, expect_wake_before_display_on }
-import ./helpers { meter, patched, speckled, turned }
+import displaybridge { Attempts, Bridge, Failure, Frame, Length, Mounting, Panel, Region }
+import displaybridge { SimulatedBridge, Update }
+import ./helpers/calls { add_or_panic }
+import ./helpers/links { Loss, LossyLink }
+import ./helpers/pictures { meter, patched, speckled, turned }
+import ./helpers/traffic { expect_wake_before_display_on }
 
 with Bridge = SimulatedBridge.new(meter)
 

@@ -3,8 +3,9 @@ import displaybridge { Address, Attempts, Bridge, Command, Failure, Frame, Panel
 import displaybridge { Resolution, SimulatedBridge, TakenWrite }
 import sim
 import tasks
-import ./helpers { DelayedLink, GarbledOnce, Loss, LossyLink, SwallowedWrite }
-import ./helpers { bytes_in, meter, spans_of, speckled, wide_meter }
+import ./helpers/links { DelayedLink, GarbledOnce, Loss, LossyLink, SwallowedWrite }
+import ./helpers/pictures { meter, speckled, wide_meter }
+import ./helpers/traffic { bytes_in, spans_of }
 
 with Bridge = SimulatedBridge.new(wide_meter)
 

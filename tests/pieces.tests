@@ -1,6 +1,8 @@
 // Drawing in pieces, on a sound link.
 import displaybridge { Bridge, Frame, Length, Panel, Region, Resolution, SimulatedBridge }
-import ./helpers { Call, meter, perform, spans_of, speckled, wide_meter }
+import ./helpers/calls { Call, perform }
+import ./helpers/pictures { meter, speckled, wide_meter }
+import ./helpers/traffic { spans_of }
 
 with Bridge = SimulatedBridge.new(wide_meter)
 

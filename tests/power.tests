@@ -1,5 +1,6 @@
 import displaybridge { Address, Bridge, Command, Failure, Mode, Panel, SimulatedBridge, Status }
-import ./helpers { commands_sent, expect_wake_before_display_on, meter }
+import ./helpers/pictures { meter }
+import ./helpers/traffic { commands_sent, expect_wake_before_display_on }
 
 with Bridge = SimulatedBridge.new(meter)
 

@@ -1,8 +1,10 @@
-import displaybridge { Address, Bridge, Command, Failure, Frame, Panel, Region, SimulatedBridge }
-import displaybridge { Mismatch, Problem }
+import displaybridge { Address, Bridge, Command, Failure, Mismatch, Problem, Region }
+import displaybridge { SimulatedBridge }
 import tasks
-import ./helpers { GarbledOnce }
-import ./helpers { expect_wake_before_display_on, meter, patched, running_panel, speckled }
+import ./helpers/calls { running_panel }
+import ./helpers/links { GarbledOnce }
+import ./helpers/pictures { meter, patched, speckled }
+import ./helpers/traffic { expect_wake_before_display_on }
 
 with Bridge = SimulatedBridge.new(meter)
 

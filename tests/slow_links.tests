@@ -2,7 +2,9 @@
 import displaybridge { Bridge, Failure, Length, Panel, SimulatedBridge }
 import sim
 import tasks
-import ./helpers { Call, DelayedLink, Loss, LossyLink, meter, perform, running_panel, speckled }
+import ./helpers/calls { Call, perform, running_panel }
+import ./helpers/links { DelayedLink, Loss, LossyLink }
+import ./helpers/pictures { meter, speckled }
 
 with Bridge = SimulatedBridge.new(meter)
 

@@ -1,6 +1,8 @@
 import displaybridge { Address, Bridge, Frame, OutsidePanel, Panel, Region, Resolution }
 import displaybridge { SimulatedBridge, WrongResolution }
-import ./helpers { add_or_panic, commands_sent, meter, patched, running_panel, speckled }
+import ./helpers/calls { add_or_panic, running_panel }
+import ./helpers/pictures { meter, patched, speckled }
+import ./helpers/traffic { commands_sent }
 
 with Bridge = SimulatedBridge.new(meter)
 

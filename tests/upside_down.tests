@@ -1,8 +1,9 @@
 // A panel that's mounted upside down. The screen and the writes are in the bridge's coordinates.
-import displaybridge { Bridge, Frame, Length, OutsidePanel, Panel, Region, SimulatedBridge }
-import displaybridge { Command, Mounting, Resolution }
-import ./helpers { add_or_panic, bytes_in, commands_sent, spans_of, speckled, turned }
-import ./helpers { Areas, region_of, wide_meter }
+import displaybridge { Bridge, Command, Frame, Length, Mounting, OutsidePanel, Panel, Region }
+import displaybridge { Resolution, SimulatedBridge }
+import ./helpers/calls { add_or_panic }
+import ./helpers/pictures { Areas, region_of, speckled, turned, wide_meter }
+import ./helpers/traffic { bytes_in, commands_sent, spans_of }
 
 with Bridge = SimulatedBridge.new(wide_meter)
 

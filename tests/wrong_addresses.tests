@@ -1,7 +1,8 @@
 // The checksum doesn't show where bytes went, so a write has to wait for the right address.
 import displaybridge { Address, Bridge, Frame, Length, Mounting, Panel, Region, Resolution }
 import displaybridge { SimulatedBridge }
-import ./helpers { GarbledOnce, block, patched, speckled, turned, wide_meter, with_lit }
+import ./helpers/links { GarbledOnce }
+import ./helpers/pictures { block, patched, speckled, turned, wide_meter, with_lit }
 
 with Bridge = SimulatedBridge.new(wide_meter)
 
