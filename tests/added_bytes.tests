@@ -1,22 +1,16 @@
 // Bytes that noise adds to a write run on past its end, into columns that it wasn't meant for.
-import displaybridge { Bridge, Failure, Frame, Length, Mounting, Panel, Region, Resolution }
+import displaybridge { Bridge, Failure, Length, Mounting, Panel, Region, Resolution }
 import displaybridge { SimulatedBridge, TakenWrite }
 import ./helpers/calls { Way, draw }
 import ./helpers/links { Addition, Loss, LossyLink, NoisyLink }
-import ./helpers/pictures { Areas, block, region_of, speckled, turned, wide_meter, with_lit }
+import ./helpers/panels { Longest, dark_panel, panel_showing, seen }
+import ./helpers/pictures { Areas, Side, block, region_of, speckled, wide_meter, with_lit }
 import ./helpers/traffic { bytes_in, spans_of }
 
 with Bridge = SimulatedBridge.new(wide_meter)
 
-// A panel that has drawn a dark frame, in 32 writes.
-fn dark_panel(mounting: Mounting = :upright) -> Panel {
-  var panel = Panel.new(wide_meter, longest_write: 32, mounting: mounting)
-  panel.show(Frame.new(wide_meter))
-  panel
-}
-
 test "bytes that are added to a piece of a change leave no wrong column" {
-  var panel = dark_panel(), link = NoisyLink.new()
+  var panel = dark_panel(longest_write: 32), link = NoisyLink.new()
   link.add(1, Addition { after: 1, bytes: each<List<u8>>([0x00], [0xff, 0xff, 0xff]) })
   with Bridge = edit link { panel.show_changes(with_lit([block])) }
   expect Bridge.screen() == with_lit([block])
@@ -28,14 +22,14 @@ test "beside a damaged region, the screen gets the picture's pixels and not the 
   (mounting, on_bridge) =
     each((Mounting.upright, region), (Mounting.upside_down, Region { ..region, x: 104, y: 59 }))
 
-  var panel = dark_panel(mounting), link = NoisyLink.new()
+  var panel = dark_panel(longest_write: 32, mounting: mounting), link = NoisyLink.new()
   link.add(1, Addition { after: 1, bytes: [0xff] })
   with Bridge = edit link { panel.show_region(with_lit([wide_meter.whole()]), region) }
   expect Bridge.screen() == with_lit([on_bridge]) and panel.picture == with_lit([region])
 }
 
 test "the rest of the page follows the damaged write, and is cut from its left" {
-  var panel = dark_panel()
+  var panel = dark_panel(longest_write: 32)
   frame = with_lit([Region { ..block, height: 16 }])
   Bridge.corrupt_byte(1)
   panel.show_changes(frame)
@@ -45,7 +39,7 @@ test "the rest of the page follows the damaged write, and is cut from its left" 
 }
 
 test "each piece of the rest of the page has its own attempts, and costs only itself" {
-  var panel = dark_panel(), link = NoisyLink.new()
+  var panel = dark_panel(longest_write: 32), link = NoisyLink.new()
   for nth in [1, 2, 4, 5] { link.add(nth, Addition { after: 1, bytes: [0x81] }) }
   if each(true, false) {
     with Bridge = edit link { panel.show_changes(with_lit([block])) }
@@ -65,8 +59,6 @@ test "each piece of the rest of the page has its own attempts, and costs only it
   }
 }
 
-type Side = Int where 1 <= it <= 24
-type Longest = Int where 1 <= it <= 8
 type NthWrite = Int where 1 <= it <= 8
 type NthByte = Int where 1 <= it <= 24
 type NthCall = Int where 1 <= it <= 40
@@ -85,9 +77,8 @@ test "whatever bytes are added to any drawing, it leaves the picture on the scre
   resolution = Resolution { width, height }
   (longest_write, mounting) = (each<Length?>(none, longest), each(Mounting.all))
   with Bridge = SimulatedBridge.new(resolution) {
-    var panel = Panel.new(resolution, attempts: troubles.size + 1, longest_write, mounting)
-    panel.show(speckled(0, resolution))
-
+    attempts = troubles.size + 1
+    var panel = panel_showing(speckled(0, resolution), attempts, longest_write, mounting)
     var noisy = NoisyLink.new(), lossy = LossyLink.new()
     for trouble in troubles {
       match trouble {
@@ -102,7 +93,7 @@ test "whatever bytes are added to any drawing, it leaves the picture on the scre
       with Bridge = edit lossy { draw(edit panel, each(Way.all), regions) }
     }
 
-    expect Bridge.screen() == if mounting == :upright { picture } else { turned(picture) }
+    expect seen(mounting) == picture
     expect panel.picture == picture
   }
 }

@@ -1,7 +1,8 @@
 // Each call, and the shutdown after it fails, gets exactly the panel's number of attempts.
 import displaybridge { Attempts, Bridge, Failure, Length, Mode, Panel, SimulatedBridge }
-import ./helpers/calls { Call, perform, running_panel }
+import ./helpers/calls { Call, perform }
 import ./helpers/links { Loss, LossyLink }
+import ./helpers/panels { running_panel }
 import ./helpers/pictures { meter, speckled }
 
 with Bridge = SimulatedBridge.new(meter)

@@ -1,15 +1,10 @@
 import displaybridge { Bridge, Failure, Frame, Panel, Region, Resolution, SimulatedBridge }
 import displaybridge { WrongResolution }
-import ./helpers/pictures { speckled, wide_meter }
+import ./helpers/panels { dark_panel, panel_showing }
+import ./helpers/pictures { Side, speckled, wide_digit, wide_meter, with_lit, with_pixels }
 import ./helpers/traffic { bytes_in, spans_of }
 
 with Bridge = SimulatedBridge.new(wide_meter)
-
-fn dark_panel() -> Panel {
-  var panel = Panel.new(wide_meter)
-  panel.show(Frame.new(wide_meter))
-  panel
-}
 
 // Shows the frame's changes, and returns the writes that it took.
 fn writes_for(edit panel: Panel, frame: Frame) -> List<(Int, Int, Int)> {
@@ -19,25 +14,19 @@ fn writes_for(edit panel: Panel, frame: Frame) -> List<(Int, Int, Int)> {
   spans_of(Bridge.writes[earlier..])
 }
 
-fn with_digit() -> Frame {
-  var frame = Frame.new(wide_meter)
-  frame.fill(Region { x: 40, y: 20, width: 12, height: 16 })
-  frame
-}
-
 const whole_picture = List.filled_by(8, page => (page, 0, 128))
 
 test "only a changed digit is sent, until the panel has slept" {
   var panel = dark_panel()
-  expect writes_for(edit panel, with_digit()) == [(2, 40, 12), (3, 40, 12), (4, 40, 12)]
-  expect writes_for(edit panel, with_digit()).is_empty()
+  expect writes_for(edit panel, with_lit([wide_digit])) == [(2, 40, 12), (3, 40, 12), (4, 40, 12)]
+  expect writes_for(edit panel, with_lit([wide_digit])).is_empty()
   panel.sleep()
-  expect writes_for(edit panel, with_digit()) == whole_picture
+  expect writes_for(edit panel, with_lit([wide_digit])) == whole_picture
 }
 
 test "runs are joined across three unchanged columns, but not four" {
-  var panel = dark_panel(), frame = Frame.new(wide_meter)
-  for (x, y) in [(10, 0), (14, 7), (19, 3), (19, 8)] { frame.set(x, y) }
+  var panel = dark_panel()
+  frame = with_pixels([(10, 0), (14, 7), (19, 3), (19, 8)])
   expect writes_for(edit panel, frame) == [(0, 10, 5), (0, 19, 1), (1, 19, 1)]
 }
 
@@ -49,32 +38,37 @@ test "the first drawing sends the whole picture, even if it's dark" {
 
 test "with nothing changed, a bridge that has fallen asleep is still noticed" {
   var panel = dark_panel()
-  panel.show(with_digit())
+  panel.show(with_lit([wide_digit]))
   if each(true, false) { Bridge.fall_asleep() } else { Bridge.fall_asleep_after_command(1) }
-  expect writes_for(edit panel, with_digit()) == whole_picture
+  expect writes_for(edit panel, with_lit([wide_digit])) == whole_picture
 }
 
 test "after a failed drawing, the same frame is sent in full" {
   var panel = dark_panel()
   Bridge.is_connected = false
-  expect panel.show_changes(with_digit()) fails Failure { problem: :no_answer, mode: none }
-  expect panel.picture == with_digit()
+  expect panel.show_changes(with_lit([wide_digit])) fails Failure {
+    problem: :no_answer,
+    mode: none,
+  }
+
+  expect panel.picture == with_lit([wide_digit])
   Bridge.is_connected = true
-  expect writes_for(edit panel, with_digit()) == whole_picture
+  expect writes_for(edit panel, with_lit([wide_digit])) == whole_picture
 }
 
 test "a damaged change is drawn again, with the whole picture" {
   var panel = dark_panel()
   earlier = Bridge.writes.size
   Bridge.corrupt_byte(each(1, 36))
-  panel.show_changes(with_digit())
-  expect Bridge.screen() == with_digit() and bytes_in(Bridge.writes[earlier..]) == 36 + 1024
+  panel.show_changes(with_lit([wide_digit]))
+  expect Bridge.screen() == with_lit([wide_digit])
+    and bytes_in(Bridge.writes[earlier..]) == 36 + 1024
 }
 
 test "changes are found against the picture that a region left" {
   var panel = dark_panel()
-  panel.show_region(with_digit(), Region { x: 40, y: 0, width: 5, height: 32 })
-  expect writes_for(edit panel, with_digit()) == [(2, 45, 7), (3, 45, 7), (4, 40, 12)]
+  panel.show_region(with_lit([wide_digit]), Region { x: 40, y: 0, width: 5, height: 32 })
+  expect writes_for(edit panel, with_lit([wide_digit])) == [(2, 45, 7), (3, 45, 7), (4, 40, 12)]
 }
 
 test "changes of another size are refused, and nothing is sent" {
@@ -116,7 +110,6 @@ fn expected_writes(earlier: Frame, later: Frame) -> List<(Int, Int, Int)> {
   writes
 }
 
-type Side = Int where 1 <= it <= 30
 type Flips = List<(u8, u8)> where it.size <= 40
 
 test "the writes for any change follow the rule" (width: Side, height: Side, flips: Flips) {
@@ -129,8 +122,7 @@ test "the writes for any change follow the rule" (width: Side, height: Side, fli
   }
 
   with Bridge = SimulatedBridge.new(resolution) {
-    var panel = Panel.new(resolution)
-    panel.show(earlier)
+    var panel = panel_showing(earlier)
     expect writes_for(edit panel, later) == expected_writes(earlier, later)
     expect writes_for(edit panel, earlier) == expected_writes(later, earlier)
   }

@@ -1,6 +1,6 @@
 import displaybridge { Address, Bridge, Command, Failure, Frame, Mounting, Panel, Resolution }
 import displaybridge { SimulatedBridge, WrongResolution }
-import ./helpers/pictures { meter, speckled, wide_meter }
+import ./helpers/pictures { Side, meter, speckled, wide_meter }
 import ./helpers/traffic { commands_sent }
 
 with Bridge = SimulatedBridge.new(meter)
@@ -22,8 +22,6 @@ test "a frame is sent page by page" {
     :write([0, 0, 0, 0, 0, 8]),
   ]
 }
-
-type Side = Int where 1 <= it <= 40
 
 test "a frame of any size is shown, and the checksums agree" (width: Side, height: Side, seed: u8) {
   resolution = Resolution { width, height }

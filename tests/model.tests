@@ -3,7 +3,8 @@ import displaybridge { Attempts, Bridge, Failure, Frame, Length, Mounting, Panel
 import displaybridge { SimulatedBridge, Update }
 import ./helpers/calls { add_or_panic }
 import ./helpers/links { Loss, LossyLink }
-import ./helpers/pictures { meter, patched, speckled, turned }
+import ./helpers/panels { seen }
+import ./helpers/pictures { meter, patched, speckled }
 import ./helpers/traffic { expect_wake_before_display_on }
 
 with Bridge = SimulatedBridge.new(meter)
@@ -35,7 +36,7 @@ type Steps = List<Step> where it.size <= 12
 fn each_longest_write() -> Length? { each<Length?>(none, 1, 4) }
 
 // A panel whose bridge rejects any write that's too long.
-fn new_panel(attempts: Attempts, longest_write: Length?, mounting: Mounting) -> Panel {
+fn strict_panel(attempts: Attempts, longest_write: Length?, mounting: Mounting) -> Panel {
   Bridge.longest_write = longest_write
   Panel.new(meter, attempts, longest_write, mounting)
 }
@@ -110,14 +111,6 @@ fn perform(call: Call, edit panel: Panel, edit model: Frame) -> Failure? {
   none
 }
 
-// What someone sees who is looking at a panel that's mounted this way.
-fn seen(mounting: Mounting) -> Frame {
-  match mounting {
-    :upright => Bridge.screen()
-    :upside_down => turned(Bridge.screen())
-  }
-}
-
 fn expect_done(call: Call, model: Frame, mounting: Mounting) {
   match call {
     :sleep => expect Bridge.mode == :asleep
@@ -129,7 +122,7 @@ fn expect_done(call: Call, model: Frame, mounting: Mounting) {
 
 test "whatever the bridge does, a call does its job or leaves a known mode" (steps: Steps) {
   mounting = each(Mounting.all)
-  var panel = new_panel(attempts: 2, each_longest_write(), mounting), model = Frame.new(meter)
+  var panel = strict_panel(attempts: 2, each_longest_write(), mounting), model = Frame.new(meter)
   var faults = List<Fault>()
   for step in steps {
     Bridge.is_connected = true
@@ -159,7 +152,7 @@ type LossySteps = List<LossyStep> where it.size <= 12
 
 test "with lost calls as well, a call does its job or reports the true mode" (steps: LossySteps) {
   mounting = each(Mounting.all)
-  var panel = new_panel(attempts: 2, each_longest_write(), mounting)
+  var panel = strict_panel(attempts: 2, each_longest_write(), mounting)
   var model = Frame.new(meter)
   var link = LossyLink.new()
   var mishaps = 0
@@ -189,7 +182,7 @@ test "with lost calls as well, a call does its job or reports the true mode" (st
 }
 
 fn simulate_calls(attempts: Attempts, longest_write: Length?, mounting: Mounting = :upright) {
-  var panel = new_panel(attempts, longest_write, mounting), model = Frame.new(meter)
+  var panel = strict_panel(attempts, longest_write, mounting), model = Frame.new(meter)
   corners = Corners { left: 1, right: 3, top: 5, bottom: 11 }
   commit = Call.commit([
     Patch { seed: 3, corners: Corners { left: 0, right: 2, top: 0, bottom: 20 } },

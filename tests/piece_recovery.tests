@@ -1,29 +1,14 @@
 // Drawing in pieces, when something goes wrong.
-import displaybridge { Address, Attempts, Bridge, Command, Failure, Frame, Panel, Region }
-import displaybridge { Resolution, SimulatedBridge, TakenWrite }
+import displaybridge { Address, Attempts, Bridge, Command, Failure, Frame, Panel, Resolution }
+import displaybridge { SimulatedBridge, TakenWrite }
 import sim
 import tasks
 import ./helpers/links { DelayedLink, GarbledOnce, Loss, LossyLink, SwallowedWrite }
-import ./helpers/pictures { meter, speckled, wide_meter }
+import ./helpers/panels { Longest, dark_panel, panel_showing, running_panel }
+import ./helpers/pictures { corner_block, meter, speckled, top_line, wide_meter, with_lit }
 import ./helpers/traffic { bytes_in, spans_of }
 
 with Bridge = SimulatedBridge.new(wide_meter)
-
-fn new_panel(attempts: Attempts = 3) -> Panel { Panel.new(wide_meter, attempts, longest_write: 32) }
-
-// A panel that has drawn a dark frame, in 32 writes.
-fn dark_panel(attempts: Attempts = 3) -> Panel {
-  var panel = new_panel(attempts)
-  panel.show(Frame.new(wide_meter))
-  panel
-}
-
-// Two pieces' worth of change from a dark frame.
-fn top_line() -> Frame {
-  var frame = Frame.new(wide_meter)
-  frame.fill(Region { x: 0, y: 0, width: 64, height: 1 })
-  frame
-}
 
 // On a bridge that's on, `clear_checksum` comes first, and then each piece's address and write.
 fn command_of_write(nth: Int) -> Int { 1 + 2 * nth }
@@ -37,13 +22,13 @@ fn lose(nth_command: Int, loss: Loss) {
 
 test "in a whole picture, each damaged byte costs one piece" {
   for nth in [5, 100, 500, 900] { Bridge.corrupt_byte(nth) }
-  _ = dark_panel(attempts: each(2, 3))
+  _ = dark_panel(attempts: each(2, 3), longest_write: 32)
   expect Bridge.writes.size == 36 and bytes_in(Bridge.writes) == 1152
   expect Bridge.screen() == Frame.new(wide_meter)
 }
 
 test "a piece that uses all of its attempts ends the call" {
-  var panel = new_panel()
+  var panel = Panel.new(wide_meter, longest_write: 32)
   frame = speckled(1, wide_meter)
   for nth in [33, 65, 97] { Bridge.corrupt_byte(nth) }
   expect panel.show(frame) fails Failure { problem: :wrong_checksum(_), mode: some(:asleep) }
@@ -54,12 +39,8 @@ test "a piece that uses all of its attempts ends the call" {
 }
 
 test "a lost write is sent again just if it didn't arrive, though the checksum can't tell" {
-  var panel = new_panel(), frame = Frame.new(wide_meter)
-  frame.fill(wide_meter.whole())
-  panel.show(frame)
-
-  frame = Frame.new(wide_meter)
-  frame.fill(Region { x: 0, y: 0, width: 4, height: 8 })
+  var panel = panel_showing(with_lit([wide_meter.whole()]), longest_write: 32)
+  frame = with_lit([corner_block])
   lose(command_of_write(3), each(Loss.all))
   panel.show(frame)
   expect Bridge.writes[32..] == Bridge.writes[..32] and bytes_in(Bridge.writes[32..]) == 1024
@@ -68,10 +49,10 @@ test "a lost write is sent again just if it didn't arrive, though the checksum c
 }
 
 test "a bridge that falls asleep after a piece gets the whole picture" {
-  var panel = dark_panel()
+  var panel = dark_panel(longest_write: 32)
   Bridge.fall_asleep_after_command(command_of_write(1))
-  panel.show_changes(top_line())
-  expect bytes_in(Bridge.writes[32..]) == 1056 and Bridge.screen() == top_line()
+  panel.show_changes(with_lit([top_line]))
+  expect bytes_in(Bridge.writes[32..]) == 1056 and Bridge.screen() == with_lit([top_line])
 }
 
 test "a kiosk's panel is drawn over a link that damages one byte in 10,000" {
@@ -90,7 +71,7 @@ const calls_before_pieces = 4
 const calls_in_piece = 5
 
 test "any lost call in each piece costs no bytes, and leaves the checksum as it would be" {
-  var panel = dark_panel(attempts: 2), link = LossyLink.new()
+  var panel = dark_panel(attempts: 2, longest_write: 32), link = LossyLink.new()
   (nth, loss) = (each(1..=calls_in_piece), each(Loss.all))
   link.lose(calls_before_pieces + nth, loss)
   link.lose(calls_before_pieces + 30 + nth, loss)
@@ -101,51 +82,51 @@ test "any lost call in each piece costs no bytes, and leaves the checksum as it 
 }
 
 test "a lost call in a change doesn't cost the rest of its page" {
-  var panel = dark_panel(attempts: 2), link = LossyLink.new()
+  var panel = dark_panel(attempts: 2, longest_write: 32), link = LossyLink.new()
   link.lose(calls_before_pieces + each(1..=2 * calls_in_piece), each(Loss.all))
-  with Bridge = edit link { panel.show_changes(top_line()) }
+  with Bridge = edit link { panel.show_changes(with_lit([top_line])) }
   expect spans_of(Bridge.writes[32..]) == [(0, 0, 32), (0, 32, 32)]
 }
 
 test "a lost call before the first piece uses one of the call's attempts" {
-  var panel = dark_panel(attempts: 2), link = LossyLink.new()
+  var panel = dark_panel(attempts: 2, longest_write: 32), link = LossyLink.new()
   link.lose(each(1..=calls_before_pieces), each(Loss.all))
   Bridge.corrupt_byte(1)  // The piece still has both of its own.
-  with Bridge = edit link { panel.show_changes(top_line()) }
-  expect bytes_in(Bridge.writes[32..]) == 32 + 1024 and Bridge.screen() == top_line()
+  with Bridge = edit link { panel.show_changes(with_lit([top_line])) }
+  expect bytes_in(Bridge.writes[32..]) == 32 + 1024 and Bridge.screen() == with_lit([top_line])
 }
 
 test "a wrong address costs no bytes" {
-  var panel = dark_panel(attempts: 2)
+  var panel = dark_panel(attempts: 2, longest_write: 32)
   var link = GarbledOnce { address: Address { page: 3, column: 0, rows: 0xff } }
-  with Bridge = edit link { panel.show_changes(top_line()) }
+  with Bridge = edit link { panel.show_changes(with_lit([top_line])) }
   expect spans_of(Bridge.writes[32..]) == [(0, 0, 32), (0, 32, 32)]
-  expect Bridge.screen() == top_line()
+  expect Bridge.screen() == with_lit([top_line])
 }
 
 test "a rejected piece is tried as often as the panel says, and the call doesn't start over" {
   attempts: Attempts = each(1, 2, 5)
-  var panel = new_panel(attempts)
+  var panel = Panel.new(wide_meter, attempts, longest_write: 32)
   Bridge.longest_write = 31
-  expect panel.show(top_line()) fails Failure { problem: :rejected, mode: some(:asleep) }
+  expect panel.show(with_lit([top_line])) fails Failure { problem: :rejected, mode: some(:asleep) }
   expect Bridge.rejected.size == attempts and Bridge.send(:clear_checksum).calls.size == 1
 }
 
 test "troubles of different kinds share a piece's attempts, and the last one is named" {
   attempts: Attempts = each(2, 3, 4)
-  var panel = dark_panel(attempts)
+  var panel = dark_panel(attempts, longest_write: 32)
 
   // The address is lost. Then the write is damaged, and its answer is lost before that's found.
   Bridge.lose_command(2)
   Bridge.lose_answer(4)
   Bridge.corrupt_byte(1)
   if attempts == 4 {
-    panel.show_changes(top_line())
+    panel.show_changes(with_lit([top_line]))
     expect spans_of(Bridge.writes[32..])
       == [(0, 0, 32), (0, 0, 32), (0, 32, 32), (0, 64, 32), (0, 96, 32)]
-    expect Bridge.screen() == top_line()
+    expect Bridge.screen() == with_lit([top_line])
   } else {
-    expect panel.show_changes(top_line()) fails Failure { problem, mode: some(:asleep) }
+    expect panel.show_changes(with_lit([top_line])) fails Failure { problem, mode: some(:asleep) }
       and if attempts == 2 { problem is :no_answer } else { problem is :wrong_checksum(_) }
     expect bytes_in(Bridge.writes[32..]) == 32
   }
@@ -153,14 +134,14 @@ test "troubles of different kinds share a piece's attempts, and the last one is 
 
 test "each sleep uses one of the call's attempts" {
   attempts: Attempts = each(1, 2, 3)
-  var panel = dark_panel(attempts)
+  var panel = dark_panel(attempts, longest_write: 32)
 
   // Each redraw wakes the bridge and switches it on, and then gets as far as its first write.
   for nth in 0..attempts {
     Bridge.fall_asleep_after_command(command_of_write(1) + 5 * nth)
   }
 
-  expect panel.show_changes(top_line()) fails Failure {
+  expect panel.show_changes(with_lit([top_line])) fails Failure {
     problem: :unexpected_mode(:asleep),
     mode: some(:asleep),
   }
@@ -169,17 +150,17 @@ test "each sleep uses one of the call's attempts" {
 }
 
 test "a command that's rejected for sleep starts the call over, even in a piece's last attempt" {
-  var panel = dark_panel(attempts: 2)
+  var panel = dark_panel(attempts: 2, longest_write: 32)
   Bridge.corrupt_byte(1)
   Bridge.fall_asleep_during_command(command_of_write(1) + each(1, 2))
-  panel.show_changes(top_line())
-  expect Bridge.screen() == top_line() and Bridge.rejected.size == 1
+  panel.show_changes(with_lit([top_line]))
+  expect Bridge.screen() == with_lit([top_line]) and Bridge.rejected.size == 1
 }
 
 test "a write that never arrived is sent again, whatever was answered" {
-  var panel = dark_panel(attempts: 2), frame = Frame.new(wide_meter)
+  var panel = dark_panel(attempts: 2, longest_write: 32)
   panel.show(speckled(1, wide_meter))
-  frame.fill(Region { x: 0, y: 0, width: 4, height: 8 })  // From here on, the checksum is ffffffff.
+  frame = with_lit([corner_block])
   var link = SwallowedWrite {
     nth: each(1, 2, 32),
     answer: each(:accepted, :rejected, :timed_out, :malformed, :cut_short(:accepted)),
@@ -204,39 +185,42 @@ ForgetfulBridge is Bridge {
 }
 
 test "a rejected write is sent again, even if its address is gone and the checksum fits" {
-  var panel = dark_panel(attempts: 2), frame = Frame.new(wide_meter), link = ForgetfulBridge {}
+  var panel = dark_panel(attempts: 2, longest_write: 32), link = ForgetfulBridge {}
   panel.show(speckled(1, wide_meter))
-  frame.fill(Region { x: 0, y: 0, width: 4, height: 8 })
+  frame = with_lit([corner_block])
   with Bridge = edit link { panel.show(frame) }
   expect Bridge.screen() == frame
 }
 
 test "a piece's last rejection ends the call, even if the status after it is lost" {
-  var panel = dark_panel(attempts: 2), link = LossyLink.new()
+  var panel = dark_panel(attempts: 2, longest_write: 32), link = LossyLink.new()
   Bridge.longest_write = 31
   link.lose(calls_before_pieces + 2 * (calls_in_piece - 1) + 1, :request)
   with Bridge = edit link {
-    expect panel.show(top_line()) fails Failure { problem: :rejected, mode: some(:asleep) }
+    expect panel.show(with_lit([top_line])) fails Failure {
+      problem: :rejected,
+      mode: some(:asleep),
+    }
   }
 
   expect Bridge.rejected.size == 2
 }
 
 test "a canceled piece isn't retried" {
-  var panel = dark_panel()
+  var panel = dark_panel(longest_write: 32)
   panel.switch_on()  // This leaves the checksum cleared, so the next command can be skipped.
   Bridge.send.answer_next(:accepted)
   Bridge.send.answer_next(:canceled)
-  expect panel.show(top_line()) fails Failure { problem: :canceled, mode: some(:asleep) }
+  expect panel.show(with_lit([top_line])) fails Failure { problem: :canceled, mode: some(:asleep) }
   expect Bridge.writes[32..].is_empty() and Bridge.mode == :asleep
 }
 
 test "a deadline in any call of a piece ends the drawing, and leaves the panel asleep" {
   sim.set_max_delay(0ms)
-  var panel = dark_panel()
+  var panel = dark_panel(longest_write: 32)
   deadline = 5ms + 10ms * (calls_before_pieces + each(0..calls_in_piece))
   with Bridge = (DelayedLink { delay: 10ms }) {
-    expect tasks.limit_waits(deadline, () => panel.show(top_line())) fails Failure {
+    expect tasks.limit_waits(deadline, () => panel.show(with_lit([top_line]))) fails Failure {
       problem: :canceled,
       mode: some(:asleep),
     }
@@ -250,7 +234,6 @@ type NthCommand = Int where 2 <= it <= 40
 type NthCall = Int where calls_before_pieces < it <= 100
 type NthByte = Int where 1 <= it <= 24
 type Trouble = lost_command(NthCommand, Loss) | lost_call(NthCall, Loss) | damaged_byte(NthByte)
-type Longest = Int where 1 <= it <= 6
 
 // With `is_stuck`, the bytes are ff ff ff ff and then zeros, which leave the checksum unchanged.
 test "given enough attempts, only a damaged piece is ever taken twice" (
@@ -259,12 +242,11 @@ test "given enough attempts, only a damaged piece is ever taken twice" (
   is_stuck: Bool,
 ) {
   with Bridge = SimulatedBridge.new(meter) {
-    var panel = Panel.new(meter, attempts: troubles.size + 1, longest_write: longest)
-    panel.show(speckled(0))
+    var panel = running_panel(attempts: troubles.size + 1, longest_write: longest)
     pieces = copy Bridge.writes
 
     var frame = if is_stuck { Frame.new(meter) } else { speckled(1) }
-    frame.fill(Region { x: 0, y: 0, width: 4, height: 8 })
+    frame.fill(corner_block)
     var link = LossyLink.new(), damaged = Set<Int>()
     for trouble in troubles {
       match trouble {

@@ -1,7 +1,8 @@
 // Drawing in pieces, on a sound link.
-import displaybridge { Bridge, Frame, Length, Panel, Region, Resolution, SimulatedBridge }
+import displaybridge { Bridge, Length, Panel, Region, Resolution, SimulatedBridge }
 import ./helpers/calls { Call, perform }
-import ./helpers/pictures { meter, speckled, wide_meter }
+import ./helpers/panels { dark_panel }
+import ./helpers/pictures { Side, meter, speckled, wide_meter, with_pixels }
 import ./helpers/traffic { spans_of }
 
 with Bridge = SimulatedBridge.new(wide_meter)
@@ -19,10 +20,9 @@ test "each page is cut from its left, to suit a bridge with a small buffer" {
 }
 
 test "changes are joined into runs first, and then cut" {
-  var panel = Panel.new(wide_meter, longest_write: 2), frame = Frame.new(wide_meter)
-  panel.show(frame)
+  var panel = dark_panel(longest_write: 2)
   earlier = Bridge.writes.size
-  for (x, y) in [(10, 0), (14, 7), (19, 3), (19, 8)] { frame.set(x, y) }
+  frame = with_pixels([(10, 0), (14, 7), (19, 3), (19, 8)])
   panel.show_changes(frame)
   expect spans_of(Bridge.writes[earlier..])
     == [(0, 10, 2), (0, 12, 2), (0, 14, 1), (0, 19, 1), (1, 19, 1)]
@@ -52,8 +52,6 @@ test "with nothing to send, the bridge is still checked" {
   panel.show_changes(frame)
   expect Bridge.writes.size == 64 and Bridge.screen() == frame
 }
-
-type Side = Int where 1 <= it <= 30
 
 // Draws a frame, a region and some changes, and returns the checksum after each.
 fn draw_three_ways(resolution: Resolution, longest_write: Length?) -> List<u32> {

@@ -1,14 +1,11 @@
-import displaybridge { Address, Bridge, Command, Failure, Mismatch, Problem, Region }
-import displaybridge { SimulatedBridge }
+import displaybridge { Address, Bridge, Command, Failure, Mismatch, Problem, SimulatedBridge }
 import tasks
-import ./helpers/calls { running_panel }
 import ./helpers/links { GarbledOnce }
-import ./helpers/pictures { meter, patched, speckled }
+import ./helpers/panels { running_panel }
+import ./helpers/pictures { digit, meter, patched, speckled }
 import ./helpers/traffic { expect_wake_before_display_on }
 
 with Bridge = SimulatedBridge.new(meter)
-
-const digit = Region { x: 1, y: 5, width: 2, height: 6 }
 
 // A first frame takes 9 commands and 18 bytes of pixels.
 const commands_in_first_frame = 9

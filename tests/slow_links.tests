@@ -2,8 +2,9 @@
 import displaybridge { Bridge, Failure, Length, Panel, SimulatedBridge }
 import sim
 import tasks
-import ./helpers/calls { Call, perform, running_panel }
+import ./helpers/calls { Call, perform }
 import ./helpers/links { DelayedLink, Loss, LossyLink }
+import ./helpers/panels { running_panel }
 import ./helpers/pictures { meter, speckled }
 
 with Bridge = SimulatedBridge.new(meter)

@@ -1,17 +1,17 @@
 import displaybridge { Address, Bridge, Frame, OutsidePanel, Panel, Region, Resolution }
 import displaybridge { SimulatedBridge, WrongResolution }
-import ./helpers/calls { add_or_panic, running_panel }
-import ./helpers/pictures { meter, patched, speckled }
+import ./helpers/calls { add_or_panic }
+import ./helpers/panels { panel_showing, running_panel }
+import ./helpers/pictures { digit, meter, patched, speckled, wide_meter, with_lit }
 import ./helpers/traffic { commands_sent }
 
 with Bridge = SimulatedBridge.new(meter)
 
-const digit = Region { x: 1, y: 5, width: 2, height: 6 }
 const overlapping = Region { x: 2, y: 9, width: 4, height: 11 }
 
 test "only the dirty region is sent" {
-  var panel = running_panel(), frame = Frame.new(meter)
-  frame.fill(meter.whole())
+  var panel = running_panel()
+  frame = with_lit([meter.whole()], meter)
   earlier = Bridge.send.calls.size
   panel.show_region(frame, digit)
   expect commands_sent(earlier) == [
@@ -38,12 +38,10 @@ test "an update is drawn when it's committed, with later regions on top" {
 }
 
 test "an update of thousands of regions is drawn in full, with nothing else sent" {
-  resolution = Resolution { width: 128, height: 64 }
-  with Bridge = SimulatedBridge.new(resolution) {
-    var panel = Panel.new(resolution)
-    panel.show(speckled(0, resolution))
+  with Bridge = SimulatedBridge.new(wide_meter) {
+    var panel = panel_showing(speckled(0, wide_meter))
     earlier = Bridge.send.calls.size
-    frame = speckled(1, resolution)
+    frame = speckled(1, wide_meter)
     var update = panel.begin_update()
     for y in 0..64 {
       for x in 0..128 {

@@ -2,35 +2,15 @@
 import displaybridge { Bridge, Command, Frame, Length, Mounting, OutsidePanel, Panel, Region }
 import displaybridge { Resolution, SimulatedBridge }
 import ./helpers/calls { add_or_panic }
-import ./helpers/pictures { Areas, region_of, speckled, turned, wide_meter }
+import ./helpers/panels { dark_panel, panel_showing }
+import ./helpers/pictures { Areas, Side, region_of, speckled, turned, wide_digit, wide_meter }
+import ./helpers/pictures { with_lit, with_pixels }
 import ./helpers/traffic { bytes_in, commands_sent, spans_of }
 
 with Bridge = SimulatedBridge.new(wide_meter)
 
-fn new_panel(longest_write: Length? = none) -> Panel {
-  Panel.new(wide_meter, longest_write: longest_write, mounting: :upside_down)
-}
-
-fn dark_panel(longest_write: Length? = none) -> Panel {
-  var panel = new_panel(longest_write)
-  panel.show(Frame.new(wide_meter))
-  panel
-}
-
-fn with_pixels(pixels: [(Int, Int)]) -> Frame {
-  var frame = Frame.new(wide_meter)
-  for (x, y) in pixels { frame.set(x, y) }
-  frame
-}
-
-fn with_region(region: Region) -> Frame {
-  var frame = Frame.new(wide_meter)
-  frame.fill(region)
-  frame
-}
-
 test "a frame is turned, and sent from the bridge's top page down" {
-  var panel = new_panel()
+  var panel = Panel.new(wide_meter, mounting: :upside_down)
   frame = with_pixels([(0, 0), (5, 10)])
   panel.show(frame)
   expect spans_of(Bridge.writes) == List.filled_by(8, page => (page, 0, 128))
@@ -39,7 +19,8 @@ test "a frame is turned, and sent from the bridge's top page down" {
 }
 
 test "a frame's checksum for the panel's mounting is the one that the bridge reports" {
-  var panel = new_panel(each<Length?>(none, 50))
+  longest_write = each<Length?>(none, 50)
+  var panel = Panel.new(wide_meter, longest_write: longest_write, mounting: :upside_down)
   frame = with_pixels([(0, 0), (5, 10)])
   panel.show(frame)
   expect panel.status().checksum == frame.checksum(panel.mounting)
@@ -47,17 +28,16 @@ test "a frame's checksum for the panel's mounting is the one that the bridge rep
 }
 
 test "a region is turned" {
-  var panel = dark_panel()
+  var panel = dark_panel(mounting: :upside_down)
   earlier = Bridge.writes.size
-  digit = Region { x: 40, y: 20, width: 12, height: 16 }
-  panel.show_region(with_region(digit), digit)
+  panel.show_region(with_lit([wide_digit]), wide_digit)
   expect spans_of(Bridge.writes[earlier..]) == [(3, 76, 12), (4, 76, 12), (5, 76, 12)]
-  expect Bridge.screen() == with_region(Region { ..digit, x: 76, y: 28 })
+  expect Bridge.screen() == with_lit([Region { ..wide_digit, x: 76, y: 28 }])
 }
 
 test "changes are joined and cut from the bridge's left" {
   longest_write = each<Length?>(none, 2)
-  var panel = dark_panel(longest_write)
+  var panel = dark_panel(longest_write: longest_write, mounting: :upside_down)
   earlier = Bridge.writes.size
   frame = with_pixels([(10, 0), (14, 7), (19, 3), (19, 8)])
   panel.show_changes(frame)
@@ -76,9 +56,9 @@ test "changes are joined and cut from the bridge's left" {
 }
 
 test "an update's regions go in the order that they were added, whichever panel opened it" {
-  var panel = dark_panel()
+  var panel = dark_panel(mounting: :upside_down)
   earlier = Bridge.writes.size
-  lit = with_region(wide_meter.whole())
+  lit = with_lit([wide_meter.whole()])
   var update = if each(true, false) {
     panel.begin_update()
   } else {
@@ -90,13 +70,12 @@ test "an update's regions go in the order that they were added, whichever panel 
   add_or_panic(edit update, Frame.new(wide_meter), Region { ..strip, x: 8 })
   panel.commit(take update)
   expect spans_of(Bridge.writes[earlier..]) == [(7, 112, 16), (7, 104, 16)]
-  expect Bridge.screen() == with_region(Region { x: 120, y: 56, width: 8, height: 8 })
-  expect panel.picture == with_region(Region { x: 0, y: 0, width: 8, height: 8 })
+  expect Bridge.screen() == with_lit([Region { x: 120, y: 56, width: 8, height: 8 }])
+  expect panel.picture == with_lit([Region { x: 0, y: 0, width: 8, height: 8 }])
 }
 
 test "a restored picture is turned" {
-  var panel = new_panel()
-  panel.show(with_pixels([(3, 1)]))
+  var panel = panel_showing(with_pixels([(3, 1)]), mounting: :upside_down)
   earlier = Bridge.writes.size
   Bridge.fall_asleep()
   panel.switch_on()
@@ -105,7 +84,7 @@ test "a restored picture is turned" {
 }
 
 test "a refusal names the region as it was given" {
-  var panel = new_panel()
+  var panel = Panel.new(wide_meter, mounting: :upside_down)
   region = Region { x: 120, y: 0, width: 16, height: 8 }
   expect panel.show_region(Frame.new(wide_meter), region) fails OutsidePanel {
     region,
@@ -114,8 +93,6 @@ test "a refusal names the region as it was given" {
 
   expect Bridge.send never called
 }
-
-type Side = Int where 1 <= it <= 30
 
 // Draws in every way, and returns the commands that it took. The first frame is drawn whole, and
 // each region comes from one of the others.

@@ -1,14 +1,13 @@
 // The checksum doesn't show where bytes went, so a write has to wait for the right address.
-import displaybridge { Address, Bridge, Frame, Length, Mounting, Panel, Region, Resolution }
-import displaybridge { SimulatedBridge }
+import displaybridge { Address, Bridge, Length, Mounting, Region, Resolution, SimulatedBridge }
 import ./helpers/links { GarbledOnce }
-import ./helpers/pictures { block, patched, speckled, turned, wide_meter, with_lit }
+import ./helpers/panels { dark_panel, panel_showing, seen }
+import ./helpers/pictures { block, patched, speckled, wide_meter, with_lit }
 
 with Bridge = SimulatedBridge.new(wide_meter)
 
 test "nothing is written at a column that was damaged toward the left" {
-  var panel = Panel.new(wide_meter)
-  panel.show(Frame.new(wide_meter))
+  var panel = dark_panel()
   var link = GarbledOnce { address: Address { page: 0, column: 19, rows: 0xff } }
   with Bridge = edit link { panel.show_changes(with_lit([block])) }
   expect Bridge.writes[8..] == Bridge.writes[..8] and Bridge.screen() == with_lit([block])
@@ -35,8 +34,7 @@ fn each_change_to(sent: Address) -> Address {
 
 fn expect_no_write_at(garbled: Address, nth: Int, longest_write: Length?, mounting: Mounting) {
   with Bridge = SimulatedBridge.new(small) {
-    var panel = Panel.new(small, attempts: 2, longest_write, mounting)
-    panel.show(speckled(0, small))
+    var panel = panel_showing(speckled(0, small), attempts: 2, longest_write, mounting)
     whole = copy Bridge.writes
     var link = GarbledOnce { address: garbled, nth }
     with Bridge = edit link { panel.show_region(speckled(1, small), middle) }
@@ -50,7 +48,7 @@ fn expect_no_write_at(garbled: Address, nth: Int, longest_write: Length?, mounti
     }
 
     picture = patched(speckled(0, small), speckled(1, small), middle)
-    expect Bridge.screen() == if mounting == :upright { picture } else { turned(picture) }
+    expect seen(mounting) == picture
   }
 }
 

@@ -1,13 +1,6 @@
-// Panels that are ready to use, and the calls that a test makes on them.
-import displaybridge { Attempts, Frame, Length, Panel, Region, Update }
-import ./pictures { meter, patched, speckled }
-
-// A panel that's on, and showing `speckled(0)`.
-pub fn running_panel(attempts: Attempts = 3, longest_write: Length? = none) -> Panel {
-  var panel = Panel.new(meter, attempts, longest_write)
-  panel.show(speckled(0))
-  panel
-}
+// The calls that a test makes on a panel.
+import displaybridge { Frame, Panel, Region, Update }
+import ./pictures { patched, speckled }
 
 pub fn add_or_panic(edit update: Update, frame: Frame, region: Region) {
   update.add(frame, region) catch e { panic("{e}") }

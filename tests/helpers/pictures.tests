@@ -8,9 +8,20 @@ pub const meter = Resolution { width: 6, height: 20 }
 // Eight pages, which take 1,024 bytes.
 pub const wide_meter = Resolution { width: 128, height: 64 }
 
+// The width or height of a generated panel.
+pub type Side = Int where 1 <= it <= 40
+
+// A region that crosses the edges of pages, for each of those two sizes.
+pub const digit = Region { x: 1, y: 5, width: 2, height: 6 }
+pub const wide_digit = Region { x: 40, y: 20, width: 12, height: 16 }
+
+// On a `wide_meter`, this is two pieces of 32.
+pub const top_line = Region { x: 0, y: 0, width: 64, height: 1 }
+
 // Four fully lit columns of the top page. As a drawing's first bytes, they make the checksum
 // ffffffff, which dark columns then leave unchanged.
 pub const block = Region { x: 20, y: 0, width: 4, height: 8 }
+pub const corner_block = Region { ..block, x: 0 }
 
 // A frame of random pixels, which is the same for the same seed.
 pub fn speckled(seed: u8, resolution: Resolution = meter) -> Frame {
@@ -27,6 +38,11 @@ pub fn with_lit(regions: [Region], resolution: Resolution = wide_meter) -> Frame
   var frame = Frame.new(resolution)
   for region in regions { frame.fill(region) }
   frame
+}
+
+// A dark `wide_meter` frame with these pixels lit.
+pub fn with_pixels(pixels: [(Int, Int)]) -> Frame {
+  with_lit(pixels.map(((x, y)) => Region { x, y, width: 1, height: 1 }))
 }
 
 // The picture with one region taken from another frame, a pixel at a time.
