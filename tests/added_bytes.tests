@@ -1,10 +1,10 @@
 // Bytes that noise adds to a write run on past its end, into columns that it wasn't meant for.
 import displaybridge { Bridge, Failure, Length, Mounting, Panel, Region, Resolution }
 import displaybridge { SimulatedBridge, TakenWrite }
-import ./helpers/calls { Way, draw }
+import ./helpers/calls { Call, each_drawing, perform_all, picture_after }
 import ./helpers/links { Addition, Loss, LossyLink, NoisyLink }
 import ./helpers/panels { Longest, dark_panel, panel_showing, seen }
-import ./helpers/pictures { Areas, Side, block, region_of, speckled, wide_meter, with_lit }
+import ./helpers/pictures { Areas, Side, block, speckled, wide_meter, with_lit }
 import ./helpers/traffic { bytes_in, spans_of }
 
 with Bridge = SimulatedBridge.new(wide_meter)
@@ -88,9 +88,10 @@ test "whatever bytes are added to any drawing, it leaves the picture on the scre
       }
     }
 
-    regions = areas.map(corners => region_of(corners, resolution))
-    picture = with Bridge = edit noisy {
-      with Bridge = edit lossy { draw(edit panel, each(Way.all), regions) }
+    calls = each_drawing(areas)
+    picture = picture_after(calls, panel.picture)
+    with Bridge = edit noisy {
+      with Bridge = edit lossy { perform_all(calls, edit panel) }
     }
 
     expect seen(mounting) == picture
@@ -106,15 +107,14 @@ test "a damaged piece costs itself and at most the rest of its page" (
   choice: u8,
 ) {
   resolution = Resolution { width, height }
-  (way, mounting) = (each(Way.all), each(Mounting.all))
-  regions = areas.map(corners => region_of(corners, resolution))
+  (calls, mounting) = (each_drawing(areas), each(Mounting.all))
   with Bridge = SimulatedBridge.new(resolution) {
     var panel = Panel.new(resolution, attempts: 2, longest, mounting)
-    sound = writes_to_draw(edit panel, way, regions, damaged_byte: none)
+    sound = writes_to_draw(edit panel, calls, damaged_byte: none)
     if sound.is_empty() { return }
     at = Int(choice) % sound.size
     damaged = sound[at]
-    noisy = writes_to_draw(edit panel, way, regions, damaged_byte: bytes_in(sound[..at]) + 1)
+    noisy = writes_to_draw(edit panel, calls, damaged_byte: bytes_in(sound[..at]) + 1)
 
     // The piece is tried again at once, and nothing else that a sound link takes is left out.
     expect noisy[..at + 2] == sound[..at + 1] + [damaged]
@@ -125,7 +125,8 @@ test "a damaged piece costs itself and at most the rest of its page" (
 
     expect missing.is_empty()
     end = damaged.address.column + damaged.length
-    expect bytes_in(extra) <= if way is :show | :restore { 0 } else { width - end }
+    is_whole_picture = calls.any(call => call is :show(_, _) | :switch_on)
+    expect bytes_in(extra) <= if is_whole_picture { 0 } else { width - end }
     for write in extra {
       expect write.address.page == damaged.address.page and write.address.column >= end
       expect write.length <= longest
@@ -134,15 +135,10 @@ test "a damaged piece costs itself and at most the rest of its page" (
 }
 
 // Starts from the same picture each time.
-fn writes_to_draw(
-  edit panel: Panel,
-  way: Way,
-  regions: [Region],
-  damaged_byte: Int?,
-) -> List<TakenWrite> {
+fn writes_to_draw(edit panel: Panel, calls: [Call], damaged_byte: Int?) -> List<TakenWrite> {
   panel.show(speckled(0, panel.picture.resolution))
   earlier = Bridge.writes.size
   if damaged_byte is some(nth) { Bridge.corrupt_byte(nth) }
-  _ = draw(edit panel, way, regions)
+  perform_all(calls, edit panel)
   copy Bridge.writes[earlier..]
 }

@@ -1,6 +1,6 @@
 // Each call, and the shutdown after it fails, gets exactly the panel's number of attempts.
 import displaybridge { Attempts, Bridge, Failure, Length, Mode, Panel, SimulatedBridge }
-import ./helpers/calls { Call, perform }
+import ./helpers/calls { each_call, perform }
 import ./helpers/links { Loss, LossyLink }
 import ./helpers/panels { running_panel }
 import ./helpers/pictures { meter, speckled }
@@ -16,7 +16,7 @@ test "a call succeeds on its last attempt" {
   attempts: Attempts = each(1, 2, 5)
   var panel = running_panel(attempts, longest_write: each<Length?>(none, 4))
   lose_statuses(attempts - 1)
-  call = each(Call.all)
+  call = each_call()
   perform(call, edit panel)
   expect Bridge.mode == if call == :sleep { :asleep } else { :on }
 }
@@ -25,10 +25,7 @@ test "a call gives up after its last attempt, and the shutdown then gets as many
   attempts: Attempts = each(1, 2, 5)
   var panel = running_panel(attempts, longest_write: each<Length?>(none, 4))
   lose_statuses(attempts + each(0, attempts - 1))
-  expect perform(each(Call.all), edit panel) fails Failure {
-    problem: :no_answer,
-    mode: some(:asleep),
-  }
+  expect perform(each_call(), edit panel) fails Failure { problem: :no_answer, mode: some(:asleep) }
 
   expect Bridge.mode == :asleep
 }
@@ -38,7 +35,7 @@ test "after a shutdown that fails, the mode is asked for as many times" {
   var panel = running_panel(attempts)
   (unanswered, mode) = each<(Int, Mode?)>((0, :on), (attempts - 1, :on), (attempts, none))
   lose_statuses(2 * attempts + unanswered)
-  expect perform(each(Call.all), edit panel) fails Failure(failure) and failure.mode == mode
+  expect perform(each_call(), edit panel) fails Failure(failure) and failure.mode == mode
 }
 
 test "a panel gets three attempts unless it's given a number" {

@@ -1,10 +1,9 @@
 // Without pieces, a write that's answered as accepted and never arrives.
 import displaybridge { Attempts, Bridge, Failure, Mounting, SimulatedBridge }
-import ./helpers/calls { Way, draw }
+import ./helpers/calls { each_drawing, perform_all, picture_after }
 import ./helpers/links { SwallowedWrite }
 import ./helpers/panels { panel_showing, seen }
-import ./helpers/pictures { Areas, block, corner_block, meter, region_of, speckled, wide_meter }
-import ./helpers/pictures { with_lit }
+import ./helpers/pictures { Areas, block, corner_block, meter, speckled, wide_meter, with_lit }
 
 with Bridge = SimulatedBridge.new(wide_meter)
 
@@ -36,16 +35,17 @@ test "wherever a dropped write comes in any drawing, it uses one attempt, as rej
   areas: Areas,
   choice: u8,
 ) {
-  (way, mounting) = (each(Way.all), each(Mounting.all))
+  var calls = each_drawing(areas)
+  mounting = each(Mounting.all)
   attempts: Attempts = each(1, 2)
 
   // Each `show_region` is a drawing of its own.
-  used = if way == :show_regions { areas.first_items(1) } else { areas[..] }
-  regions = used.map(corners => region_of(corners, meter))
+  if calls is [:show_region(_), ..] { calls.truncate(1) }
   with Bridge = SimulatedBridge.new(meter) {
     var panel = panel_showing(speckled(0), attempts, mounting: mounting)
     whole = copy Bridge.writes
-    picture = draw(edit panel, way, regions)
+    picture = picture_after(calls, panel.picture)
+    perform_all(calls, edit panel)
     sound = copy Bridge.writes[whole.size..]
     if sound.is_empty() { return }
 
@@ -54,12 +54,12 @@ test "wherever a dropped write comes in any drawing, it uses one attempt, as rej
     var link = SwallowedWrite { nth: at + 1, answer: :accepted }
     if attempts == 1 {
       with Bridge = edit link {
-        expect draw(edit panel, way, regions) fails Failure { problem: :rejected, .. }
+        expect perform_all(calls, edit panel) fails Failure { problem: :rejected, .. }
       }
 
       expect Bridge.writes[earlier..] == sound[..at] and Bridge.mode == :asleep
     } else {
-      _ = with Bridge = edit link { draw(edit panel, way, regions) }
+      with Bridge = edit link { perform_all(calls, edit panel) }
       expect Bridge.writes[earlier..] == sound[..at] + whole
       expect seen(mounting) == picture
     }

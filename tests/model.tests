@@ -1,32 +1,14 @@
 // Long mixes of calls and faults, checked against a frame that's drawn a pixel at a time.
-import displaybridge { Attempts, Bridge, Failure, Frame, Length, Mounting, Panel, Region }
-import displaybridge { SimulatedBridge, Update }
-import ./helpers/calls { add_or_panic }
+import displaybridge { Attempts, Bridge, Failure, Frame, Length, Mounting, Panel, SimulatedBridge }
+import ./helpers/calls { Call, Stamp, perform, picture_after }
 import ./helpers/links { Loss, LossyLink }
 import ./helpers/panels { seen }
-import ./helpers/pictures { meter, patched, speckled }
+import ./helpers/pictures { Corners, meter }
 import ./helpers/traffic { expect_wake_before_display_on }
 
 with Bridge = SimulatedBridge.new(meter)
 
-type Column = Int where 0 <= it <= 6
-type Row = Int where 0 <= it <= 20
 type Soon = Int where 1 <= it <= 20
-type Corners { left: Column, right: Column, top: Row, bottom: Row }
-
-// A region, and the seed of the frame that its pixels come from.
-type Patch { seed: u8, corners: Corners }
-type Patches = List<Patch> where it.size <= 8
-
-type Call =
-  | switch_on
-  | sleep
-  | status
-  | show(u8)
-  | show_changes(Patches)
-  | show_region(u8, Corners)
-  | commit(Patches)
-  | cancel(Patches)
 
 type Fault = corrupt(Soon) | sleep_now | sleep_after(Soon) | sleep_during(Soon) | disconnect
 type Step { faults: List<Fault>, call: Call }
@@ -41,16 +23,6 @@ fn strict_panel(attempts: Attempts, longest_write: Length?, mounting: Mounting) 
   Panel.new(meter, attempts, longest_write, mounting)
 }
 
-fn region_of(corners: Corners) -> Region {
-  Corners { left, right, top, bottom } = corners
-  Region {
-    x: min(left, right),
-    y: min(top, bottom),
-    width: (right - left).abs(),
-    height: (bottom - top).abs(),
-  }
-}
-
 fn inject(fault: Fault) {
   match fault {
     :corrupt(nth) => Bridge.corrupt_byte(nth)
@@ -61,53 +33,10 @@ fn inject(fault: Fault) {
   }
 }
 
-fn update_of(panel: Panel, patches: Patches) -> Update {
-  var update = panel.begin_update()
-  for patch in patches {
-    add_or_panic(edit update, speckled(patch.seed), region_of(patch.corners))
-  }
-
-  update
-}
-
-fn with_patches(picture: Frame, patches: Patches) -> Frame {
-  var result = copy picture
-  for patch in patches {
-    result = patched(result, speckled(patch.seed), region_of(patch.corners))
-  }
-
-  result
-}
-
-// Makes the call on both the panel and the model, and returns its failure if it has one.
-fn perform(call: Call, edit panel: Panel, edit model: Frame) -> Failure? {
-  {
-    match call {
-      :switch_on => panel.switch_on()
-      :sleep => panel.sleep()
-      :status => _ = panel.status()
-      :show(seed) => {
-        model = speckled(seed)
-        panel.show(speckled(seed))
-      }
-      :show_changes(patches) => {
-        model = with_patches(model, patches)
-        panel.show_changes(model)
-      }
-      :show_region(seed, corners) => {
-        model = patched(model, speckled(seed), region_of(corners))
-        panel.show_region(speckled(seed), region_of(corners))
-      }
-      :commit(patches) => {
-        model = with_patches(model, patches)
-        panel.commit(update_of(panel, patches))
-      }
-      :cancel(patches) => update_of(panel, patches).cancel()
-    }
-  } catch Failure(failure) {
-    return failure
-  }
-
+// Makes the call on both the model and the panel, and returns its failure if it has one.
+fn perform_on_both(call: Call, edit panel: Panel, edit model: Frame) -> Failure? {
+  model = picture_after([call], model)
+  perform(call, edit panel) catch Failure(failure) { return failure }
   none
 }
 
@@ -115,7 +44,7 @@ fn expect_done(call: Call, model: Frame, mounting: Mounting) {
   match call {
     :sleep => expect Bridge.mode == :asleep
     :status | :cancel(_) => {}
-    :switch_on | :show(_) | :show_changes(_) | :show_region(_, _) | :commit(_) =>
+    :switch_on | :show(_, _) | :show_changes(_) | :show_region(_) | :commit(_) =>
       expect Bridge.mode == :on and seen(mounting) == model
   }
 }
@@ -129,7 +58,7 @@ test "whatever the bridge does, a call does its job or leaves a known mode" (ste
     for fault in step.faults { inject(fault) }
     faults.extend(step.faults)
 
-    if perform(step.call, edit panel, edit model) is some(failure) {
+    if perform_on_both(step.call, edit panel, edit model) is some(failure) {
       expect failure.mode == if Bridge.is_connected { some(:asleep) } else { none }
 
       // It takes a fault to spoil each attempt.
@@ -162,7 +91,7 @@ test "with lost calls as well, a call does its job or reports the true mode" (st
     for lost in step.lost_calls { link.lose(lost.nth, lost.loss) }
     mishaps += step.faults.size + step.lost_calls.size
 
-    outcome = with Bridge = edit link { perform(step.call, edit panel, edit model) }
+    outcome = with Bridge = edit link { perform_on_both(step.call, edit panel, edit model) }
     if outcome is some(failure) {
       // It takes a mishap to spoil each attempt: at the call, at the shutdown and at the last
       // status.
@@ -185,17 +114,18 @@ fn simulate_calls(attempts: Attempts, longest_write: Length?, mounting: Mounting
   var panel = strict_panel(attempts, longest_write, mounting), model = Frame.new(meter)
   corners = Corners { left: 1, right: 3, top: 5, bottom: 11 }
   commit = Call.commit([
-    Patch { seed: 3, corners: Corners { left: 0, right: 2, top: 0, bottom: 20 } },
-    Patch { seed: 4, corners: Corners { left: 1, right: 6, top: 7, bottom: 17 } },
-    Patch { seed: 5, corners },
+    Stamp { seed: 3, corners: Corners { left: 0, right: 2, top: 0, bottom: 20 } },
+    Stamp { seed: 4, corners: Corners { left: 1, right: 6, top: 7, bottom: 17 } },
+    Stamp { seed: 5, corners },
   ])
 
-  changes = Call.show_changes([Patch { seed: 6, corners }])
+  region = Call.show_region(Stamp { seed: 2, corners })
+  changes = Call.show_changes([Stamp { seed: 6, corners }])
 
   // The port's contract rules out a late request, since a serial link keeps its order.
   simulate(except: [:late_request], () => {
-    for call in [Call.show(1), :show_region(2, corners), commit, changes, :sleep, :switch_on] {
-      if perform(call, edit panel, edit model) is some(failure) {
+    for call in [Call.show(1, []), region, commit, changes, :sleep, :switch_on] {
+      if perform_on_both(call, edit panel, edit model) is some(failure) {
         expect failure.mode is none or failure.mode == Bridge.mode
       } else {
         expect_done(call, model, mounting)

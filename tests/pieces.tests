@@ -1,6 +1,6 @@
 // Drawing in pieces, on a sound link.
 import displaybridge { Bridge, Length, Panel, Region, Resolution, SimulatedBridge }
-import ./helpers/calls { Call, perform }
+import ./helpers/calls { each_call, perform }
 import ./helpers/panels { dark_panel }
 import ./helpers/pictures { Side, meter, speckled, wide_meter, with_pixels }
 import ./helpers/traffic { spans_of }
@@ -35,7 +35,7 @@ test "no call sends a longer write, even to restore the picture" {
     Bridge.longest_write = 1
     panel.show(speckled(0))
     if each(true, false) { Bridge.fall_asleep() }
-    perform(each(Call.all), edit panel)
+    perform(each_call(), edit panel)
     panel.switch_on()
     expect Bridge.screen() == panel.picture and Bridge.rejected.is_empty()
   }

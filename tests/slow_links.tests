@@ -2,7 +2,7 @@
 import displaybridge { Bridge, Failure, Length, Panel, SimulatedBridge }
 import sim
 import tasks
-import ./helpers/calls { Call, perform }
+import ./helpers/calls { Call, each_call, perform }
 import ./helpers/links { DelayedLink, Loss, LossyLink }
 import ./helpers/panels { running_panel }
 import ./helpers/pictures { meter, speckled }
@@ -73,7 +73,7 @@ fn perform_until_canceled(call: Call, edit panel: Panel, timing: Timing) -> Fail
 test "on any link that answers in time, a canceled call leaves it asleep" (timing: Timing) {
   sim.set_max_delay(0ms)
   var panel = running_panel(attempts: each(1, 3), longest_write: each<Length?>(none, 4))
-  failure = perform_until_canceled(each(Call.all), edit panel, timing) else return
+  failure = perform_until_canceled(each_call(), edit panel, timing) else return
   expect failure.mode == :asleep and Bridge.mode == :asleep
 }
 
@@ -82,7 +82,7 @@ test "on any link that loses one call, a canceled call leaves the display off" (
   var panel = running_panel(attempts: 2, longest_write: each<Length?>(none, 4))
   var link = LossyLink.new()
   link.lose(timing.tenths / 10 + each(0..=5), each(Loss.all))
-  outcome = with Bridge = edit link { perform_until_canceled(each(Call.all), edit panel, timing) }
+  outcome = with Bridge = edit link { perform_until_canceled(each_call(), edit panel, timing) }
   failure = outcome else return
   expect Bridge.mode != :on and (failure.mode is none or failure.mode == Bridge.mode)
 }

@@ -68,7 +68,8 @@ pub fn turned(frame: Frame) -> Frame {
   result
 }
 
-pub type Corners { left: u8, right: u8, top: u8, bottom: u8 }
+// The edges of a generated region. They wrap around, so that it fits a panel of any size.
+pub data Corners { left: u8, right: u8, top: u8, bottom: u8 }
 pub type Areas = List<Corners> where it.size <= 6
 
 pub fn region_of(corners: Corners, resolution: Resolution) -> Region {
