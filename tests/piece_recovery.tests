@@ -1,9 +1,9 @@
 // Drawing in pieces, when something goes wrong.
-import displaybridge { Address, Attempts, Bridge, Command, Failure, Frame, Panel, Resolution }
+import displaybridge { Address, Attempts, Bridge, Failure, Frame, Panel, Resolution }
 import displaybridge { SimulatedBridge, TakenWrite }
 import sim
 import tasks
-import ./helpers/links { DelayedLink, GarbledOnce, Loss, LossyLink, SwallowedWrite }
+import ./helpers/links { DelayedLink, ForgetfulLink, GarbledLink, Loss, LossyLink, SwallowedWrite }
 import ./helpers/panels { Longest, dark_panel, panel_showing, running_panel }
 import ./helpers/pictures { corner_block, meter, speckled, top_line, wide_meter, with_lit }
 import ./helpers/traffic { bytes_in, spans_of }
@@ -98,7 +98,7 @@ test "a lost call before the first piece uses one of the call's attempts" {
 
 test "a wrong address costs no bytes" {
   var panel = dark_panel(attempts: 2, longest_write: 32)
-  var link = GarbledOnce { address: Address { page: 3, column: 0, rows: 0xff } }
+  var link = GarbledLink { address: Address { page: 3, column: 0, rows: 0xff }, nth: 1 }
   with Bridge = edit link { panel.show_changes(with_lit([top_line])) }
   expect spans_of(Bridge.writes[32..]) == [(0, 0, 32), (0, 32, 32)]
   expect Bridge.screen() == with_lit([top_line])
@@ -170,22 +170,8 @@ test "a write that never arrived is sent again, whatever was answered" {
   expect Bridge.writes[64..] == Bridge.writes[..32] and Bridge.screen() == frame
 }
 
-// A bridge that rejects the second write, and drops its address as it does.
-type ForgetfulBridge { writes: Int = 0 }
-
-ForgetfulBridge is Bridge {
-  forward status
-
-  fn send(edit self, command: Command) -> Bridge.send {
-    if command is :write(_) { @writes += 1 }
-    if command is not :write(_) or @writes != 2 { return Bridge.send(command) }
-    for step in [Command.display_off, :display_on] { _ = Bridge.send(step) }
-    :rejected
-  }
-}
-
 test "a rejected write is sent again, even if its address is gone and the checksum fits" {
-  var panel = dark_panel(attempts: 2, longest_write: 32), link = ForgetfulBridge {}
+  var panel = dark_panel(attempts: 2, longest_write: 32), link = ForgetfulLink { nth: 2 }
   panel.show(speckled(1, wide_meter))
   frame = with_lit([corner_block])
   with Bridge = edit link { panel.show(frame) }

@@ -1,6 +1,7 @@
-import displaybridge { Address, Bridge, Command, Failure, Mismatch, Problem, SimulatedBridge }
+import displaybridge { Address, Bridge, Failure, Mismatch, Problem, SimulatedBridge }
+import sim
 import tasks
-import ./helpers/links { GarbledOnce }
+import ./helpers/links { DelayedLink, GarbledLink }
 import ./helpers/panels { running_panel }
 import ./helpers/pictures { digit, meter, patched, speckled }
 import ./helpers/traffic { expect_wake_before_display_on }
@@ -103,22 +104,11 @@ test "a wrong checksum is reported with what was expected and what arrived" {
     and sums == Mismatch { expected: speckled(1).checksum(), reported: arrived.checksum() }
 }
 
-// A link that turns every address into the top left corner's.
-type GarbledAddresses {}
-
-GarbledAddresses is Bridge {
-  forward status
-
-  fn send(self, command: Command) -> Bridge.send {
-    :set_page(_) = command else return Bridge.send(command)
-    Bridge.send(:set_page(Address { page: 0, column: 0, rows: 0xff }))
-  }
-}
-
 test "pixels aren't written to an address that was damaged on its way" {
   var panel = running_panel()
   earlier = Bridge.send.calls.size
-  with Bridge = (GarbledAddresses {}) {
+  var link = GarbledLink { address: Address { page: 0, column: 0, rows: 0xff }, nth: none }
+  with Bridge = edit link {
     expect panel.show_region(speckled(1), digit) fails Failure {
       problem: :wrong_address,
       mode: some(:asleep),
@@ -132,12 +122,13 @@ test "pixels aren't written to an address that was damaged on its way" {
 test "damage to any one part of an address is noticed, and the picture is drawn again" {
   var panel = running_panel()
   sent = Address { page: 0, column: 1, rows: 0xe0 }
-  var link = GarbledOnce {
+  var link = GarbledLink {
     address: each(
       Address { ..sent, page: 1 },
       Address { ..sent, column: 2 },
       Address { ..sent, rows: 0xff },
     ),
+    nth: 1,
   }
 
   with Bridge = edit link { panel.show_region(speckled(1), digit) }
@@ -145,22 +136,11 @@ test "damage to any one part of an address is noticed, and the picture is drawn 
   expect Bridge.send(:clear_checksum).calls.size == 3
 }
 
-// A link that takes 10 ms for each command.
-type SlowLink {}
-
-SlowLink is Bridge {
-  forward status
-
-  fn send(self, command: Command) -> Bridge.send {
-    if tasks.sleep(10ms) is not :woke { return :canceled }
-    Bridge.send(command)
-  }
-}
-
 test "a call that's canceled partway still puts the panel to sleep" {
+  sim.set_max_delay(0ms)
   var panel = running_panel()
-  deadline = 5ms + 10ms * each(0..7)
-  with Bridge = (SlowLink {}) {
+  deadline = 5ms + 10ms * each(0..16)  // The drawing has 7 commands and 9 status reads.
+  with Bridge = (DelayedLink { delay: 10ms }) {
     expect tasks.limit_waits(deadline, () => panel.show(speckled(1))) fails Failure {
       problem: :canceled,
       mode: some(:asleep),

@@ -1,6 +1,6 @@
 // The checksum doesn't show where bytes went, so a write has to wait for the right address.
 import displaybridge { Address, Bridge, Length, Mounting, Region, Resolution, SimulatedBridge }
-import ./helpers/links { GarbledOnce }
+import ./helpers/links { GarbledLink }
 import ./helpers/panels { dark_panel, panel_showing, seen }
 import ./helpers/pictures { block, patched, speckled, wide_meter, with_lit }
 
@@ -8,7 +8,7 @@ with Bridge = SimulatedBridge.new(wide_meter)
 
 test "nothing is written at a column that was damaged toward the left" {
   var panel = dark_panel()
-  var link = GarbledOnce { address: Address { page: 0, column: 19, rows: 0xff } }
+  var link = GarbledLink { address: Address { page: 0, column: 19, rows: 0xff }, nth: 1 }
   with Bridge = edit link { panel.show_changes(with_lit([block])) }
   expect Bridge.writes[8..] == Bridge.writes[..8] and Bridge.screen() == with_lit([block])
 }
@@ -36,7 +36,7 @@ fn expect_no_write_at(garbled: Address, nth: Int, longest_write: Length?, mounti
   with Bridge = SimulatedBridge.new(small) {
     var panel = panel_showing(speckled(0, small), attempts: 2, longest_write, mounting)
     whole = copy Bridge.writes
-    var link = GarbledOnce { address: garbled, nth }
+    var link = GarbledLink { address: garbled, nth }
     with Bridge = edit link { panel.show_region(speckled(1, small), middle) }
 
     taken = Bridge.writes[whole.size..]

@@ -7,7 +7,7 @@ import tasks
 pub type Loss = request | reply
 
 // A link that loses chosen calls. It counts commands and status reads together.
-pub type LossyLink { pub readonly calls: Int = 0, losses: Map<Int, Loss> = Map() }
+pub type LossyLink { calls: Int = 0, losses: Map<Int, Loss> = Map() }
 
 pub fn LossyLink.new() -> LossyLink { LossyLink {} }
 
@@ -44,16 +44,16 @@ pub DelayedLink is Bridge {
   }
 }
 
-// A link that replaces the nth address that it carries.
-pub data GarbledOnce { address: Address, nth: Int = 1 }
+// A link that puts its own address in place of the nth that it carries, or of every one.
+pub data GarbledLink { address: Address, nth: Int?, carried: Int = 0 }
 
-pub GarbledOnce is Bridge {
+pub GarbledLink is Bridge {
   forward status
 
   fn send(edit self, command: Command) -> Bridge.send {
     :set_page(_) = command else return Bridge.send(command)
-    @nth -= 1
-    Bridge.send(if @nth == 0 { :set_page(@address) } else { command })
+    @carried += 1
+    Bridge.send(if @nth is none or @nth == @carried { :set_page(@address) } else { command })
   }
 }
 
@@ -96,5 +96,19 @@ pub SwallowedWrite is Bridge {
   fn send(edit self, command: Command) -> Bridge.send {
     if command is :write(_) { @nth -= 1 }
     if command is :write(_) and @nth == 0 { @answer } else { Bridge.send(command) }
+  }
+}
+
+// A link that has the nth write rejected, by a bridge that drops its address as it does so.
+pub data ForgetfulLink { nth: Int }
+
+pub ForgetfulLink is Bridge {
+  forward status
+
+  fn send(edit self, command: Command) -> Bridge.send {
+    if command is :write(_) { @nth -= 1 }
+    if command is not :write(_) or @nth != 0 { return Bridge.send(command) }
+    for step in [Command.display_off, :display_on] { _ = Bridge.send(step) }
+    :rejected
   }
 }
