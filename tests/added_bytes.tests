@@ -2,7 +2,8 @@
 import displaybridge { Bridge, Failure, Length, Mounting, Panel, Region, Resolution }
 import displaybridge { SimulatedBridge, TakenWrite }
 import ./helpers/calls { Call, each_drawing, perform_all, picture_after }
-import ./helpers/links { Addition, Loss, LossyLink, NoisyLink }
+import ./helpers/faults { LostCall, Noise, NthByte }
+import ./helpers/links { Addition, LossyLink, NoisyLink }
 import ./helpers/panels { Longest, dark_panel, panel_showing, seen }
 import ./helpers/pictures { Areas, Side, block, speckled, wide_meter, with_lit }
 import ./helpers/traffic { bytes_in, spans_of }
@@ -59,34 +60,31 @@ test "each piece of the rest of the page has its own attempts, and costs only it
   }
 }
 
-type NthWrite = Int where 1 <= it <= 8
-type NthByte = Int where 1 <= it <= 24
-type NthCall = Int where 1 <= it <= 40
-type Place = Int where 0 <= it <= 8
-type Noise = List<u8> where 1 <= it.size <= 12
-type Trouble = added(NthWrite, Place, Noise) | damaged_byte(NthByte) | lost_call(NthCall, Loss)
-type Troubles = List<Trouble> where it.size <= 8
+type Noises = List<Noise> where it.size <= 8
+type DamagedBytes = List<NthByte> where it.size <= 8
+type LostCalls = List<LostCall> where it.size <= 8
 
 test "whatever bytes are added to any drawing, it leaves the picture on the screen" (
   width: Side,
   height: Side,
   areas: Areas,
   longest: Longest,
-  troubles: Troubles,
+  noises: Noises,
+  damaged_bytes: DamagedBytes,
+  lost_calls: LostCalls,
 ) {
   resolution = Resolution { width, height }
   (longest_write, mounting) = (each<Length?>(none, longest), each(Mounting.all))
   with Bridge = SimulatedBridge.new(resolution) {
-    attempts = troubles.size + 1
+    attempts = noises.size + damaged_bytes.size + lost_calls.size + 1
     var panel = panel_showing(speckled(0, resolution), attempts, longest_write, mounting)
     var noisy = NoisyLink.new(), lossy = LossyLink.new()
-    for trouble in troubles {
-      match trouble {
-        :added(nth, after, bytes) => noisy.add(nth, Addition { after, bytes })
-        :damaged_byte(nth) => Bridge.corrupt_byte(nth)
-        :lost_call(nth, loss) => lossy.lose(nth, loss)
-      }
+    for noise in noises {
+      noisy.add(noise.nth, Addition { after: noise.after, bytes: noise.bytes })
     }
+
+    for nth in damaged_bytes { Bridge.corrupt_byte(nth) }
+    for lost in lost_calls { lossy.lose(lost.nth, lost.loss) }
 
     calls = each_drawing(areas)
     picture = picture_after(calls, panel.picture)

@@ -1,16 +1,14 @@
 // Long mixes of calls and faults, checked against a frame that's drawn a pixel at a time.
 import displaybridge { Attempts, Bridge, Failure, Frame, Length, Mounting, Panel, SimulatedBridge }
 import ./helpers/calls { Call, Stamp, perform, picture_after }
-import ./helpers/links { Loss, LossyLink }
+import ./helpers/faults { Fault, LostCall, inject }
+import ./helpers/links { LossyLink }
 import ./helpers/panels { seen }
 import ./helpers/pictures { Corners, meter }
 import ./helpers/traffic { expect_wake_before_display_on }
 
 with Bridge = SimulatedBridge.new(meter)
 
-type Soon = Int where 1 <= it <= 20
-
-type Fault = corrupt(Soon) | sleep_now | sleep_after(Soon) | sleep_during(Soon) | disconnect
 type Step { faults: List<Fault>, call: Call }
 type Steps = List<Step> where it.size <= 12
 
@@ -21,16 +19,6 @@ fn each_longest_write() -> Length? { each<Length?>(none, 1, 4) }
 fn strict_panel(attempts: Attempts, longest_write: Length?, mounting: Mounting) -> Panel {
   Bridge.longest_write = longest_write
   Panel.new(meter, attempts, longest_write, mounting)
-}
-
-fn inject(fault: Fault) {
-  match fault {
-    :corrupt(nth) => Bridge.corrupt_byte(nth)
-    :sleep_now => Bridge.fall_asleep()
-    :sleep_after(nth) => Bridge.fall_asleep_after_command(nth)
-    :sleep_during(nth) => Bridge.fall_asleep_during_command(nth)
-    :disconnect => Bridge.is_connected = false
-  }
 }
 
 // Makes the call on both the model and the panel, and returns its failure if it has one.
@@ -75,7 +63,6 @@ test "whatever the bridge does, a call does its job or leaves a known mode" (ste
   expect_wake_before_display_on()
 }
 
-type LostCall { nth: Int where 1 <= it <= 40, loss: Loss }
 type LossyStep { lost_calls: List<LostCall>, faults: List<Fault>, call: Call }
 type LossySteps = List<LossyStep> where it.size <= 12
 

@@ -3,6 +3,7 @@ import displaybridge { Address, Attempts, Bridge, Failure, Frame, Panel, Resolut
 import displaybridge { SimulatedBridge, TakenWrite }
 import sim
 import tasks
+import ./helpers/faults { LostCall, NthByte, lose_command }
 import ./helpers/links { DelayedLink, ForgetfulLink, GarbledLink, Loss, LossyLink, SwallowedWrite }
 import ./helpers/panels { Longest, dark_panel, panel_showing, running_panel }
 import ./helpers/pictures { corner_block, meter, speckled, top_line, wide_meter, with_lit }
@@ -12,13 +13,6 @@ with Bridge = SimulatedBridge.new(wide_meter)
 
 // On a bridge that's on, `clear_checksum` comes first, and then each piece's address and write.
 fn command_of_write(nth: Int) -> Int { 1 + 2 * nth }
-
-fn lose(nth_command: Int, loss: Loss) {
-  match loss {
-    :request => Bridge.lose_command(nth_command)
-    :reply => Bridge.lose_answer(nth_command)
-  }
-}
 
 test "in a whole picture, each damaged byte costs one piece" {
   for nth in [5, 100, 500, 900] { Bridge.corrupt_byte(nth) }
@@ -41,7 +35,7 @@ test "a piece that uses all of its attempts ends the call" {
 test "a lost write is sent again just if it didn't arrive, though the checksum can't tell" {
   var panel = panel_showing(with_lit([wide_meter.whole()]), longest_write: 32)
   frame = with_lit([corner_block])
-  lose(command_of_write(3), each(Loss.all))
+  lose_command(command_of_write(3), each(Loss.all))
   panel.show(frame)
   expect Bridge.writes[32..] == Bridge.writes[..32] and bytes_in(Bridge.writes[32..]) == 1024
   expect Bridge.checksum == 0xffff_ffff and frame.checksum() == 0xffff_ffff
@@ -215,37 +209,27 @@ test "a deadline in any call of a piece ends the drawing, and leaves the panel a
   expect Bridge.writes[32..].size <= 1 and Bridge.mode == :asleep
 }
 
-// Each of these falls within the pieces, or after them.
-type NthCommand = Int where 2 <= it <= 40
-type NthCall = Int where calls_before_pieces < it <= 100
-type NthByte = Int where 1 <= it <= 24
-type Trouble = lost_command(NthCommand, Loss) | lost_call(NthCall, Loss) | damaged_byte(NthByte)
-
 // With `is_stuck`, the bytes are ff ff ff ff and then zeros, which leave the checksum unchanged.
 test "given enough attempts, only a damaged piece is ever taken twice" (
-  troubles: List<Trouble>,
+  damaged: List<NthByte>,
+  lost_commands: List<LostCall>,
+  lost_calls: List<LostCall>,
   longest: Longest,
   is_stuck: Bool,
 ) {
   with Bridge = SimulatedBridge.new(meter) {
-    var panel = running_panel(attempts: troubles.size + 1, longest_write: longest)
+    attempts = damaged.size + lost_commands.size + lost_calls.size + 1
+    var panel = running_panel(attempts, longest_write: longest)
     pieces = copy Bridge.writes
 
     var frame = if is_stuck { Frame.new(meter) } else { speckled(1) }
     frame.fill(corner_block)
-    var link = LossyLink.new(), damaged = Set<Int>()
-    for trouble in troubles {
-      match trouble {
-        :lost_command(nth, :request) => Bridge.lose_command(nth)
-        :lost_command(nth, :reply) => Bridge.lose_answer(nth)
-        :lost_call(nth, loss) => link.lose(nth, loss)
-        :damaged_byte(nth) => {
-          Bridge.corrupt_byte(nth)
-          damaged.add(nth)
-        }
-      }
-    }
 
+    // Each fault falls within the pieces, or after them.
+    var link = LossyLink.new()
+    for nth in damaged { Bridge.corrupt_byte(nth) }
+    for lost in lost_commands { lose_command(1 + lost.nth, lost.loss) }
+    for lost in lost_calls { link.lose(calls_before_pieces + lost.nth, lost.loss) }
     with Bridge = edit link { panel.show(frame) }
 
     // Each piece is taken again and again, until none of its bytes is damaged.
