@@ -6,16 +6,16 @@ import ./helpers/faults { LostCall, Noise, NthByte }
 import ./helpers/links { Addition, LossyLink, NoisyLink }
 import ./helpers/panels { Longest, dark_panel, panel_showing, seen }
 import ./helpers/pictures { Areas, Side, block, speckled, wide_meter, with_lit }
-import ./helpers/traffic { bytes_in, spans_of }
+import ./helpers/traffic { bytes_in, spans_of, writes_during }
 
 with Bridge = SimulatedBridge.new(wide_meter)
 
 test "bytes that are added to a piece of a change leave no wrong column" {
   var panel = dark_panel(longest_write: 32), link = NoisyLink.new()
   link.add(1, Addition { after: 1, bytes: each<List<u8>>([0x00], [0xff, 0xff, 0xff]) })
-  with Bridge = edit link { panel.show_changes(with_lit([block])) }
+  taken = writes_during(() => with Bridge = edit link { panel.show_changes(with_lit([block])) })
   expect Bridge.screen() == with_lit([block])
-  expect Bridge.writes[32..].all(write => write.address.page == 0 and write.address.column >= 20)
+  expect taken.all(write => write.address.page == 0 and write.address.column >= 20)
 }
 
 test "beside a damaged region, the screen gets the picture's pixels and not the frame's" {
@@ -33,8 +33,8 @@ test "the rest of the page follows the damaged write, and is cut from its left" 
   var panel = dark_panel(longest_write: 32)
   frame = with_lit([Region { ..block, height: 16 }])
   Bridge.corrupt_byte(1)
-  panel.show_changes(frame)
-  expect spans_of(Bridge.writes[32..])
+  taken = writes_during(() => panel.show_changes(frame))
+  expect spans_of(taken)
     == [(0, 20, 4), (0, 20, 4), (0, 24, 32), (0, 56, 32), (0, 88, 32), (0, 120, 8), (1, 20, 4)]
   expect Bridge.screen() == frame
 }
@@ -43,20 +43,21 @@ test "each piece of the rest of the page has its own attempts, and costs only it
   var panel = dark_panel(longest_write: 32), link = NoisyLink.new()
   for nth in [1, 2, 4, 5] { link.add(nth, Addition { after: 1, bytes: [0x81] }) }
   if each(true, false) {
-    with Bridge = edit link { panel.show_changes(with_lit([block])) }
-    expect Bridge.writes[32..].map(write => write.address.column)
-      == [20, 20, 20, 24, 24, 24, 56, 88, 120]
+    taken = writes_during(() => with Bridge = edit link { panel.show_changes(with_lit([block])) })
+    expect taken.map(write => write.address.column) == [20, 20, 20, 24, 24, 24, 56, 88, 120]
     expect Bridge.screen() == with_lit([block])
   } else {
     link.add(6, Addition { after: 1, bytes: [0x81] })
-    with Bridge = edit link {
-      expect panel.show_changes(with_lit([block])) fails Failure {
-        problem: :wrong_checksum(_),
-        mode: some(:asleep),
+    taken = writes_during(() => {
+      with Bridge = edit link {
+        expect panel.show_changes(with_lit([block])) fails Failure {
+          problem: :wrong_checksum(_),
+          mode: some(:asleep),
+        }
       }
-    }
+    })
 
-    expect Bridge.writes[32..].size == 6
+    expect taken.size == 6
   }
 }
 
@@ -135,8 +136,6 @@ test "a damaged piece costs itself and at most the rest of its page" (
 // Starts from the same picture each time.
 fn writes_to_draw(edit panel: Panel, calls: [Call], damaged_byte: Int?) -> List<TakenWrite> {
   panel.show(speckled(0, panel.picture.resolution))
-  earlier = Bridge.writes.size
   if damaged_byte is some(nth) { Bridge.corrupt_byte(nth) }
-  perform_all(calls, edit panel)
-  copy Bridge.writes[earlier..]
+  writes_during(() => perform_all(calls, edit panel))
 }

@@ -2,16 +2,15 @@ import displaybridge { Bridge, Failure, Frame, Panel, Region, Resolution, Simula
 import displaybridge { WrongResolution }
 import ./helpers/panels { dark_panel, panel_showing }
 import ./helpers/pictures { Side, speckled, wide_digit, wide_meter, with_lit, with_pixels }
-import ./helpers/traffic { bytes_in, spans_of }
+import ./helpers/traffic { bytes_in, spans_of, writes_during }
 
 with Bridge = SimulatedBridge.new(wide_meter)
 
 // Shows the frame's changes, and returns the writes that it took.
 fn writes_for(edit panel: Panel, frame: Frame) -> List<(Int, Int, Int)> {
-  earlier = Bridge.writes.size
-  panel.show_changes(frame)
+  taken = writes_during(() => panel.show_changes(frame))
   expect Bridge.screen() == frame and panel.picture == frame and Bridge.rejected.is_empty()
-  spans_of(Bridge.writes[earlier..])
+  spans_of(taken)
 }
 
 const whole_picture = List.filled_by(8, page => (page, 0, 128))
@@ -58,11 +57,9 @@ test "after a failed drawing, the same frame is sent in full" {
 
 test "a damaged change is drawn again, with the whole picture" {
   var panel = dark_panel()
-  earlier = Bridge.writes.size
   Bridge.corrupt_byte(each(1, 36))
-  panel.show_changes(with_lit([wide_digit]))
-  expect Bridge.screen() == with_lit([wide_digit])
-    and bytes_in(Bridge.writes[earlier..]) == 36 + 1024
+  taken = writes_during(() => panel.show_changes(with_lit([wide_digit])))
+  expect Bridge.screen() == with_lit([wide_digit]) and bytes_in(taken) == 36 + 1024
 }
 
 test "changes are found against the picture that a region left" {

@@ -4,6 +4,7 @@ import ./helpers/calls { each_drawing, perform_all, picture_after }
 import ./helpers/links { SwallowedWrite }
 import ./helpers/panels { panel_showing, seen }
 import ./helpers/pictures { Areas, block, corner_block, meter, speckled, wide_meter, with_lit }
+import ./helpers/traffic { writes_during }
 
 with Bridge = SimulatedBridge.new(wide_meter)
 
@@ -13,9 +14,9 @@ test "after a dropped write the whole picture is drawn, though the checksum can'
   var panel = panel_showing(with_lit([block])), link = SwallowedWrite { nth: 2, answer: :accepted }
   var frame = with_lit([corner_block])
   if each(false, true) { frame.set(40, 0) }  // With this, the dropped write isn't the last.
-  with Bridge = edit link { panel.show_changes(frame) }
-  expect Bridge.screen() == frame
-  expect Bridge.writes[8].length == 4 and Bridge.writes[9..] == Bridge.writes[..8]
+  whole = copy Bridge.writes
+  taken = writes_during(() => with Bridge = edit link { panel.show_changes(frame) })
+  expect Bridge.screen() == frame and taken[0].length == 4 and taken[1..] == whole
 }
 
 test "in the last attempt, a dropped write fails the call as rejected" {
@@ -45,22 +46,23 @@ test "wherever a dropped write comes in any drawing, it uses one attempt, as rej
     var panel = panel_showing(speckled(0), attempts, mounting: mounting)
     whole = copy Bridge.writes
     picture = picture_after(calls, panel.picture)
-    perform_all(calls, edit panel)
-    sound = copy Bridge.writes[whole.size..]
+    sound = writes_during(() => perform_all(calls, edit panel))
     if sound.is_empty() { return }
 
     panel.show(speckled(0))
-    (earlier, at) = (Bridge.writes.size, Int(choice) % sound.size)
+    at = Int(choice) % sound.size
     var link = SwallowedWrite { nth: at + 1, answer: :accepted }
     if attempts == 1 {
-      with Bridge = edit link {
-        expect perform_all(calls, edit panel) fails Failure { problem: :rejected, .. }
-      }
+      taken = writes_during(() => {
+        with Bridge = edit link {
+          expect perform_all(calls, edit panel) fails Failure { problem: :rejected, .. }
+        }
+      })
 
-      expect Bridge.writes[earlier..] == sound[..at] and Bridge.mode == :asleep
+      expect taken == sound[..at] and Bridge.mode == :asleep
     } else {
-      with Bridge = edit link { perform_all(calls, edit panel) }
-      expect Bridge.writes[earlier..] == sound[..at] + whole
+      taken = writes_during(() => with Bridge = edit link { perform_all(calls, edit panel) })
+      expect taken == sound[..at] + whole
       expect seen(mounting) == picture
     }
   }

@@ -1,7 +1,7 @@
 import displaybridge { Address, Bridge, Command, Failure, Frame, Mounting, Panel, Resolution }
 import displaybridge { SimulatedBridge, WrongResolution }
 import ./helpers/pictures { Side, meter, speckled, wide_meter }
-import ./helpers/traffic { commands_sent }
+import ./helpers/traffic { commands_during }
 
 with Bridge = SimulatedBridge.new(meter)
 
@@ -9,8 +9,7 @@ test "a frame is sent page by page" {
   var panel = Panel.new(meter), frame = Frame.new(meter)
   frame.set(0, 0)
   frame.set(5, 19)
-  panel.show(frame)
-  expect commands_sent() == [
+  expect commands_during(() => panel.show(frame)) == [
     :wake,
     :display_on,
     :clear_checksum,

@@ -7,7 +7,7 @@ import ./helpers/faults { LostCall, NthByte, lose_command }
 import ./helpers/links { DelayedLink, ForgetfulLink, GarbledLink, Loss, LossyLink, SwallowedWrite }
 import ./helpers/panels { Longest, dark_panel, panel_showing, running_panel }
 import ./helpers/pictures { corner_block, meter, speckled, top_line, wide_meter, with_lit }
-import ./helpers/traffic { bytes_in, spans_of }
+import ./helpers/traffic { bytes_in, spans_of, writes_during }
 
 with Bridge = SimulatedBridge.new(wide_meter)
 
@@ -28,16 +28,17 @@ test "a piece that uses all of its attempts ends the call" {
   expect panel.show(frame) fails Failure { problem: :wrong_checksum(_), mode: some(:asleep) }
   expect bytes_in(Bridge.writes) == 128 and Bridge.mode == :asleep
 
-  panel.show_changes(frame)
-  expect bytes_in(Bridge.writes) == 128 + 1024 and Bridge.screen() == frame
+  taken = writes_during(() => panel.show_changes(frame))
+  expect bytes_in(taken) == 1024 and Bridge.screen() == frame
 }
 
 test "a lost write is sent again just if it didn't arrive, though the checksum can't tell" {
   var panel = panel_showing(with_lit([wide_meter.whole()]), longest_write: 32)
+  whole = copy Bridge.writes
   frame = with_lit([corner_block])
   lose_command(command_of_write(3), each(Loss.all))
-  panel.show(frame)
-  expect Bridge.writes[32..] == Bridge.writes[..32] and bytes_in(Bridge.writes[32..]) == 1024
+  taken = writes_during(() => panel.show(frame))
+  expect taken == whole and bytes_in(taken) == 1024
   expect Bridge.checksum == 0xffff_ffff and frame.checksum() == 0xffff_ffff
   expect Bridge.screen() == frame
 }
@@ -45,8 +46,8 @@ test "a lost write is sent again just if it didn't arrive, though the checksum c
 test "a bridge that falls asleep after a piece gets the whole picture" {
   var panel = dark_panel(longest_write: 32)
   Bridge.fall_asleep_after_command(command_of_write(1))
-  panel.show_changes(with_lit([top_line]))
-  expect bytes_in(Bridge.writes[32..]) == 1056 and Bridge.screen() == with_lit([top_line])
+  taken = writes_during(() => panel.show_changes(with_lit([top_line])))
+  expect bytes_in(taken) == 1056 and Bridge.screen() == with_lit([top_line])
 }
 
 test "a kiosk's panel is drawn over a link that damages one byte in 10,000" {
@@ -66,35 +67,36 @@ const calls_in_piece = 5
 
 test "any lost call in each piece costs no bytes, and leaves the checksum as it would be" {
   var panel = dark_panel(attempts: 2, longest_write: 32), link = LossyLink.new()
+  whole = copy Bridge.writes
   (nth, loss) = (each(1..=calls_in_piece), each(Loss.all))
   link.lose(calls_before_pieces + nth, loss)
   link.lose(calls_before_pieces + 30 + nth, loss)
   frame = speckled(1, wide_meter)
-  with Bridge = edit link { panel.show(frame) }
-  expect Bridge.writes[32..] == Bridge.writes[..32]
+  taken = writes_during(() => with Bridge = edit link { panel.show(frame) })
+  expect taken == whole
   expect Bridge.screen() == frame and Bridge.checksum == frame.checksum()
 }
 
 test "a lost call in a change doesn't cost the rest of its page" {
   var panel = dark_panel(attempts: 2, longest_write: 32), link = LossyLink.new()
   link.lose(calls_before_pieces + each(1..=2 * calls_in_piece), each(Loss.all))
-  with Bridge = edit link { panel.show_changes(with_lit([top_line])) }
-  expect spans_of(Bridge.writes[32..]) == [(0, 0, 32), (0, 32, 32)]
+  taken = writes_during(() => with Bridge = edit link { panel.show_changes(with_lit([top_line])) })
+  expect spans_of(taken) == [(0, 0, 32), (0, 32, 32)]
 }
 
 test "a lost call before the first piece uses one of the call's attempts" {
   var panel = dark_panel(attempts: 2, longest_write: 32), link = LossyLink.new()
   link.lose(each(1..=calls_before_pieces), each(Loss.all))
   Bridge.corrupt_byte(1)  // The piece still has both of its own.
-  with Bridge = edit link { panel.show_changes(with_lit([top_line])) }
-  expect bytes_in(Bridge.writes[32..]) == 32 + 1024 and Bridge.screen() == with_lit([top_line])
+  taken = writes_during(() => with Bridge = edit link { panel.show_changes(with_lit([top_line])) })
+  expect bytes_in(taken) == 32 + 1024 and Bridge.screen() == with_lit([top_line])
 }
 
 test "a wrong address costs no bytes" {
   var panel = dark_panel(attempts: 2, longest_write: 32)
   var link = GarbledLink { address: Address { page: 3, column: 0, rows: 0xff }, nth: 1 }
-  with Bridge = edit link { panel.show_changes(with_lit([top_line])) }
-  expect spans_of(Bridge.writes[32..]) == [(0, 0, 32), (0, 32, 32)]
+  taken = writes_during(() => with Bridge = edit link { panel.show_changes(with_lit([top_line])) })
+  expect spans_of(taken) == [(0, 0, 32), (0, 32, 32)]
   expect Bridge.screen() == with_lit([top_line])
 }
 
@@ -115,14 +117,16 @@ test "troubles of different kinds share a piece's attempts, and the last one is 
   Bridge.lose_answer(4)
   Bridge.corrupt_byte(1)
   if attempts == 4 {
-    panel.show_changes(with_lit([top_line]))
-    expect spans_of(Bridge.writes[32..])
-      == [(0, 0, 32), (0, 0, 32), (0, 32, 32), (0, 64, 32), (0, 96, 32)]
+    taken = writes_during(() => panel.show_changes(with_lit([top_line])))
+    expect spans_of(taken) == [(0, 0, 32), (0, 0, 32), (0, 32, 32), (0, 64, 32), (0, 96, 32)]
     expect Bridge.screen() == with_lit([top_line])
   } else {
-    expect panel.show_changes(with_lit([top_line])) fails Failure { problem, mode: some(:asleep) }
-      and if attempts == 2 { problem is :no_answer } else { problem is :wrong_checksum(_) }
-    expect bytes_in(Bridge.writes[32..]) == 32
+    taken = writes_during(() => {
+      expect panel.show_changes(with_lit([top_line])) fails Failure { problem, mode: some(:asleep) }
+        and if attempts == 2 { problem is :no_answer } else { problem is :wrong_checksum(_) }
+    })
+
+    expect bytes_in(taken) == 32
   }
 }
 
@@ -135,12 +139,14 @@ test "each sleep uses one of the call's attempts" {
     Bridge.fall_asleep_after_command(command_of_write(1) + 5 * nth)
   }
 
-  expect panel.show_changes(with_lit([top_line])) fails Failure {
-    problem: :unexpected_mode(:asleep),
-    mode: some(:asleep),
-  }
+  taken = writes_during(() => {
+    expect panel.show_changes(with_lit([top_line])) fails Failure {
+      problem: :unexpected_mode(:asleep),
+      mode: some(:asleep),
+    }
+  })
 
-  expect Bridge.writes[32..].size == attempts and Bridge.rejected.is_empty()
+  expect taken.size == attempts and Bridge.rejected.is_empty()
 }
 
 test "a command that's rejected for sleep starts the call over, even in a piece's last attempt" {
@@ -153,6 +159,7 @@ test "a command that's rejected for sleep starts the call over, even in a piece'
 
 test "a write that never arrived is sent again, whatever was answered" {
   var panel = dark_panel(attempts: 2, longest_write: 32)
+  whole = copy Bridge.writes
   panel.show(speckled(1, wide_meter))
   frame = with_lit([corner_block])
   var link = SwallowedWrite {
@@ -160,8 +167,8 @@ test "a write that never arrived is sent again, whatever was answered" {
     answer: each(:accepted, :rejected, :timed_out, :malformed, :cut_short(:accepted)),
   }
 
-  with Bridge = edit link { panel.show(frame) }
-  expect Bridge.writes[64..] == Bridge.writes[..32] and Bridge.screen() == frame
+  taken = writes_during(() => with Bridge = edit link { panel.show(frame) })
+  expect taken == whole and Bridge.screen() == frame
 }
 
 test "a rejected write is sent again, even if its address is gone and the checksum fits" {
@@ -191,22 +198,30 @@ test "a canceled piece isn't retried" {
   panel.switch_on()  // This leaves the checksum cleared, so the next command can be skipped.
   Bridge.send.answer_next(:accepted)
   Bridge.send.answer_next(:canceled)
-  expect panel.show(with_lit([top_line])) fails Failure { problem: :canceled, mode: some(:asleep) }
-  expect Bridge.writes[32..].is_empty() and Bridge.mode == :asleep
+  taken = writes_during(() => {
+    expect panel.show(with_lit([top_line])) fails Failure {
+      problem: :canceled,
+      mode: some(:asleep),
+    }
+  })
+
+  expect taken.is_empty() and Bridge.mode == :asleep
 }
 
 test "a deadline in any call of a piece ends the drawing, and leaves the panel asleep" {
   sim.set_max_delay(0ms)
   var panel = dark_panel(longest_write: 32)
   deadline = 5ms + 10ms * (calls_before_pieces + each(0..calls_in_piece))
-  with Bridge = (DelayedLink { delay: 10ms }) {
-    expect tasks.limit_waits(deadline, () => panel.show(with_lit([top_line]))) fails Failure {
-      problem: :canceled,
-      mode: some(:asleep),
+  taken = writes_during(() => {
+    with Bridge = (DelayedLink { delay: 10ms }) {
+      expect tasks.limit_waits(deadline, () => panel.show(with_lit([top_line]))) fails Failure {
+        problem: :canceled,
+        mode: some(:asleep),
+      }
     }
-  }
+  })
 
-  expect Bridge.writes[32..].size <= 1 and Bridge.mode == :asleep
+  expect taken.size <= 1 and Bridge.mode == :asleep
 }
 
 // With `is_stuck`, the bytes are ff ff ff ff and then zeros, which leave the checksum unchanged.

@@ -3,7 +3,7 @@ import displaybridge { Bridge, Length, Panel, Region, Resolution, SimulatedBridg
 import ./helpers/calls { each_call, perform }
 import ./helpers/panels { dark_panel }
 import ./helpers/pictures { Side, meter, speckled, wide_meter, with_pixels }
-import ./helpers/traffic { spans_of }
+import ./helpers/traffic { spans_of, writes_during }
 
 with Bridge = SimulatedBridge.new(wide_meter)
 
@@ -21,11 +21,9 @@ test "each page is cut from its left, to suit a bridge with a small buffer" {
 
 test "changes are joined into runs first, and then cut" {
   var panel = dark_panel(longest_write: 2)
-  earlier = Bridge.writes.size
   frame = with_pixels([(10, 0), (14, 7), (19, 3), (19, 8)])
-  panel.show_changes(frame)
-  expect spans_of(Bridge.writes[earlier..])
-    == [(0, 10, 2), (0, 12, 2), (0, 14, 1), (0, 19, 1), (1, 19, 1)]
+  taken = writes_during(() => panel.show_changes(frame))
+  expect spans_of(taken) == [(0, 10, 2), (0, 12, 2), (0, 14, 1), (0, 19, 1), (1, 19, 1)]
   expect Bridge.screen() == frame
 }
 
@@ -44,13 +42,11 @@ test "no call sends a longer write, even to restore the picture" {
 test "with nothing to send, the bridge is still checked" {
   var panel = Panel.new(wide_meter, longest_write: 32)
   frame = speckled(1, wide_meter)
-  panel.show(frame)
-  panel.show_changes(frame)
-  expect Bridge.writes.size == 32 and Bridge.checksum == 0
+  expect writes_during(() => panel.show(frame)).size == 32
+  expect writes_during(() => panel.show_changes(frame)).is_empty() and Bridge.checksum == 0
 
   Bridge.fall_asleep_after_command(1)
-  panel.show_changes(frame)
-  expect Bridge.writes.size == 64 and Bridge.screen() == frame
+  expect writes_during(() => panel.show_changes(frame)).size == 32 and Bridge.screen() == frame
 }
 
 // Draws a frame, a region and some changes, and returns the checksum after each.

@@ -1,13 +1,12 @@
 import displaybridge { Address, Bridge, Command, Failure, Mode, Panel, SimulatedBridge, Status }
 import ./helpers/pictures { meter }
-import ./helpers/traffic { commands_sent, expect_wake_before_display_on }
+import ./helpers/traffic { commands_during, expect_wake_before_display_on }
 
 with Bridge = SimulatedBridge.new(meter)
 
 test "the bridge is woken before the display is switched on" {
   var panel = Panel.new(meter)
-  panel.switch_on()
-  expect commands_sent()[..2] == [:wake, :display_on]
+  expect commands_during(() => panel.switch_on())[..2] == [:wake, :display_on]
   expect panel.status().mode == :on
   expect_wake_before_display_on()
 }
@@ -15,20 +14,16 @@ test "the bridge is woken before the display is switched on" {
 test "the display is switched off before the bridge sleeps" {
   var panel = Panel.new(meter)
   panel.switch_on()
-  earlier = Bridge.send.calls.size
-  panel.sleep()
-  panel.sleep()
-  expect commands_sent(earlier) == [:display_off, :sleep]
+  expect commands_during(() => panel.sleep()) == [:display_off, :sleep]
+  expect commands_during(() => panel.sleep()).is_empty()
   expect panel.status().mode == :asleep
 }
 
 test "sleep succeeds if the bridge falls asleep by itself partway" {
   var panel = Panel.new(meter, attempts: 1)
   panel.switch_on()
-  earlier = Bridge.send.calls.size
   Bridge.fall_asleep_after_command(1)
-  panel.sleep()
-  expect commands_sent(earlier) == [:display_off] and Bridge.mode == :asleep
+  expect commands_during(() => panel.sleep()) == [:display_off] and Bridge.mode == :asleep
 }
 
 test "sleep fails if the bridge accepts a command and doesn't obey it" {

@@ -4,7 +4,7 @@ import tasks
 import ./helpers/links { DelayedLink, GarbledLink }
 import ./helpers/panels { running_panel }
 import ./helpers/pictures { digit, meter, patched, speckled }
-import ./helpers/traffic { expect_wake_before_display_on }
+import ./helpers/traffic { commands_during, expect_wake_before_display_on, writes_during }
 
 with Bridge = SimulatedBridge.new(meter)
 
@@ -25,8 +25,11 @@ test "damage that the checksum shows after one write is drawn again, though the 
   first = each(0, 6) + each(3..=6)
   flips: List<u8> = [0x41, 0x06, 0x71, 0xdb, 0x01]
   for at, bits in flips { Bridge.corrupt_byte(first + at, flips: bits) }
-  _ = running_panel(attempts: 2)
-  expect Bridge.screen() == speckled(0) and Bridge.writes[3..] == Bridge.writes[..3]
+  var panel = running_panel(attempts: 2)
+  taken = copy Bridge.writes
+  expect Bridge.screen() == speckled(0)
+  whole = writes_during(() => panel.show(speckled(0)))
+  expect taken == whole + whole
 }
 
 test "a bridge that falls asleep between commands is sent nothing that it would reject" {
@@ -106,17 +109,18 @@ test "a wrong checksum is reported with what was expected and what arrived" {
 
 test "pixels aren't written to an address that was damaged on its way" {
   var panel = running_panel()
-  earlier = Bridge.send.calls.size
   var link = GarbledLink { address: Address { page: 0, column: 0, rows: 0xff }, nth: none }
-  with Bridge = edit link {
-    expect panel.show_region(speckled(1), digit) fails Failure {
-      problem: :wrong_address,
-      mode: some(:asleep),
+  sent = commands_during(() => {
+    with Bridge = edit link {
+      expect panel.show_region(speckled(1), digit) fails Failure {
+        problem: :wrong_address,
+        mode: some(:asleep),
+      }
     }
-  }
+  })
 
   // The retries draw the whole picture, whose first page does belong in that corner.
-  expect Bridge.send.calls[earlier..].all(call => call.args.command is not :write([_, _]))
+  expect sent.all(command => command is not :write([_, _]))
 }
 
 test "damage to any one part of an address is noticed, and the picture is drawn again" {

@@ -3,7 +3,7 @@ import displaybridge { SimulatedBridge, WrongResolution }
 import ./helpers/calls { add_or_panic }
 import ./helpers/panels { panel_showing, running_panel }
 import ./helpers/pictures { digit, meter, patched, speckled, wide_meter, with_lit }
-import ./helpers/traffic { commands_sent }
+import ./helpers/traffic { commands_during }
 
 with Bridge = SimulatedBridge.new(meter)
 
@@ -12,9 +12,8 @@ const overlapping = Region { x: 2, y: 9, width: 4, height: 11 }
 test "only the dirty region is sent" {
   var panel = running_panel()
   frame = with_lit([meter.whole()], meter)
-  earlier = Bridge.send.calls.size
-  panel.show_region(frame, digit)
-  expect commands_sent(earlier) == [
+  sent = commands_during(() => panel.show_region(frame, digit))
+  expect sent == [
     :clear_checksum,
     :set_page(Address { page: 0, column: 1, rows: 0xe0 }),
     :write([0xe0, 0xe0]),
@@ -40,18 +39,20 @@ test "an update is drawn when it's committed, with later regions on top" {
 test "an update of thousands of regions is drawn in full, with nothing else sent" {
   with Bridge = SimulatedBridge.new(wide_meter) {
     var panel = panel_showing(speckled(0, wide_meter))
-    earlier = Bridge.send.calls.size
     frame = speckled(1, wide_meter)
-    var update = panel.begin_update()
-    for y in 0..64 {
-      for x in 0..128 {
-        add_or_panic(edit update, frame, Region { x, y, width: 1, height: 1 })
+    sent = commands_during(() => {
+      var update = panel.begin_update()
+      for y in 0..64 {
+        for x in 0..128 {
+          add_or_panic(edit update, frame, Region { x, y, width: 1, height: 1 })
+        }
       }
-    }
 
-    panel.commit(take update)
+      panel.commit(take update)
+    })
+
     expect Bridge.screen() == frame and panel.picture == frame
-    expect commands_sent(earlier).size == 1 + 2 * 128 * 64
+    expect sent.size == 1 + 2 * 128 * 64
   }
 }
 
@@ -80,11 +81,13 @@ test "an update keeps its other regions when one is refused" {
 
 test "a canceled update changes nothing" {
   var panel = running_panel()
-  earlier = Bridge.send.calls.size
-  var update = panel.begin_update()
-  add_or_panic(edit update, speckled(1), digit)
-  update.cancel()
-  expect commands_sent(earlier).is_empty() and panel.picture == speckled(0)
+  sent = commands_during(() => {
+    var update = panel.begin_update()
+    add_or_panic(edit update, speckled(1), digit)
+    update.cancel()
+  })
+
+  expect sent.is_empty() and panel.picture == speckled(0)
 }
 
 test "two open updates don't undo each other" {

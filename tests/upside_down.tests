@@ -5,7 +5,7 @@ import ./helpers/calls { add_or_panic }
 import ./helpers/panels { dark_panel, panel_showing }
 import ./helpers/pictures { Areas, Side, region_of, speckled, turned, wide_digit, wide_meter }
 import ./helpers/pictures { with_lit, with_pixels }
-import ./helpers/traffic { bytes_in, commands_sent, spans_of }
+import ./helpers/traffic { bytes_in, commands_during, spans_of, writes_during }
 
 with Bridge = SimulatedBridge.new(wide_meter)
 
@@ -29,19 +29,17 @@ test "a frame's checksum for the panel's mounting is the one that the bridge rep
 
 test "a region is turned" {
   var panel = dark_panel(mounting: :upside_down)
-  earlier = Bridge.writes.size
-  panel.show_region(with_lit([wide_digit]), wide_digit)
-  expect spans_of(Bridge.writes[earlier..]) == [(3, 76, 12), (4, 76, 12), (5, 76, 12)]
+  taken = writes_during(() => panel.show_region(with_lit([wide_digit]), wide_digit))
+  expect spans_of(taken) == [(3, 76, 12), (4, 76, 12), (5, 76, 12)]
   expect Bridge.screen() == with_lit([Region { ..wide_digit, x: 76, y: 28 }])
 }
 
 test "changes are joined and cut from the bridge's left" {
   longest_write = each<Length?>(none, 2)
   var panel = dark_panel(longest_write: longest_write, mounting: :upside_down)
-  earlier = Bridge.writes.size
   frame = with_pixels([(10, 0), (14, 7), (19, 3), (19, 8)])
-  panel.show_changes(frame)
-  expect spans_of(Bridge.writes[earlier..])
+  taken = writes_during(() => panel.show_changes(frame))
+  expect spans_of(taken)
     == if longest_write is none {
       [(6, 108, 1), (7, 108, 1), (7, 113, 5)]
     } else {
@@ -49,37 +47,35 @@ test "changes are joined and cut from the bridge's left" {
     }
 
   expect Bridge.screen() == with_pixels([(117, 63), (113, 56), (108, 60), (108, 55)])
-
-  later = Bridge.writes.size
-  panel.show_changes(frame)
-  expect Bridge.writes.size == later
+  expect writes_during(() => panel.show_changes(frame)).is_empty()
 }
 
 test "an update's regions go in the order that they were added, whichever panel opened it" {
   var panel = dark_panel(mounting: :upside_down)
-  earlier = Bridge.writes.size
   lit = with_lit([wide_meter.whole()])
-  var update = if each(true, false) {
-    panel.begin_update()
-  } else {
-    Panel.new(wide_meter).begin_update()
-  }
+  taken = writes_during(() => {
+    var update = if each(true, false) {
+      panel.begin_update()
+    } else {
+      Panel.new(wide_meter).begin_update()
+    }
 
-  strip = Region { x: 0, y: 0, width: 16, height: 8 }
-  add_or_panic(edit update, lit, strip)
-  add_or_panic(edit update, Frame.new(wide_meter), Region { ..strip, x: 8 })
-  panel.commit(take update)
-  expect spans_of(Bridge.writes[earlier..]) == [(7, 112, 16), (7, 104, 16)]
+    strip = Region { x: 0, y: 0, width: 16, height: 8 }
+    add_or_panic(edit update, lit, strip)
+    add_or_panic(edit update, Frame.new(wide_meter), Region { ..strip, x: 8 })
+    panel.commit(take update)
+  })
+
+  expect spans_of(taken) == [(7, 112, 16), (7, 104, 16)]
   expect Bridge.screen() == with_lit([Region { x: 120, y: 56, width: 8, height: 8 }])
   expect panel.picture == with_lit([Region { x: 0, y: 0, width: 8, height: 8 }])
 }
 
 test "a restored picture is turned" {
   var panel = panel_showing(with_pixels([(3, 1)]), mounting: :upside_down)
-  earlier = Bridge.writes.size
   Bridge.fall_asleep()
-  panel.switch_on()
-  expect bytes_in(Bridge.writes[earlier..]) == 1024
+  taken = writes_during(() => panel.switch_on())
+  expect bytes_in(taken) == 1024
   expect Bridge.screen() == with_pixels([(124, 62)])
 }
 
@@ -102,21 +98,21 @@ fn commands_for(
   frames: [Frame],
   regions: [Region],
 ) -> List<Command> {
-  earlier = Bridge.send.calls.size
   var panel = Panel.new(frames[0].resolution, longest_write: longest_write, mounting: mounting)
-  panel.show(frames[0])
-  for at, region in regions {
-    panel.show_region(frames[at + 1], region)
-    panel.show_changes(frames[0])
-  }
+  commands_during(() => {
+    panel.show(frames[0])
+    for at, region in regions {
+      panel.show_region(frames[at + 1], region)
+      panel.show_changes(frames[0])
+    }
 
-  var update = panel.begin_update()
-  for at, region in regions { add_or_panic(edit update, frames[at + 1], region) }
-  panel.commit(take update)
-  panel.sleep()
-  panel.switch_on()
-  panel.sleep()
-  commands_sent(earlier)
+    var update = panel.begin_update()
+    for at, region in regions { add_or_panic(edit update, frames[at + 1], region) }
+    panel.commit(take update)
+    panel.sleep()
+    panel.switch_on()
+    panel.sleep()
+  })
 }
 
 test "it sends just what a program that turned everything by hand would" (

@@ -3,14 +3,16 @@ import displaybridge { Address, Bridge, Length, Mounting, Region, Resolution, Si
 import ./helpers/links { GarbledLink }
 import ./helpers/panels { dark_panel, panel_showing, seen }
 import ./helpers/pictures { block, patched, speckled, wide_meter, with_lit }
+import ./helpers/traffic { writes_during }
 
 with Bridge = SimulatedBridge.new(wide_meter)
 
 test "nothing is written at a column that was damaged toward the left" {
   var panel = dark_panel()
+  whole = copy Bridge.writes
   var link = GarbledLink { address: Address { page: 0, column: 19, rows: 0xff }, nth: 1 }
-  with Bridge = edit link { panel.show_changes(with_lit([block])) }
-  expect Bridge.writes[8..] == Bridge.writes[..8] and Bridge.screen() == with_lit([block])
+  taken = writes_during(() => with Bridge = edit link { panel.show_changes(with_lit([block])) })
+  expect taken == whole and Bridge.screen() == with_lit([block])
 }
 
 // Either way up, this region is two writes, with room for each part of their addresses to go wrong
@@ -37,9 +39,10 @@ fn expect_no_write_at(garbled: Address, nth: Int, longest_write: Length?, mounti
     var panel = panel_showing(speckled(0, small), attempts: 2, longest_write, mounting)
     whole = copy Bridge.writes
     var link = GarbledLink { address: garbled, nth }
-    with Bridge = edit link { panel.show_region(speckled(1, small), middle) }
+    taken = writes_during(() => {
+      with Bridge = edit link { panel.show_region(speckled(1, small), middle) }
+    })
 
-    taken = Bridge.writes[whole.size..]
     if longest_write is none and garbled != addresses[nth - 1] {
       expect taken[..nth - 1].map(write => write.address) == addresses[..nth - 1]
       expect taken[nth - 1..] == whole

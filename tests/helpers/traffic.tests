@@ -1,9 +1,22 @@
 // What reached the simulated bridge.
-import displaybridge { Bridge, Command, TakenWrite }
+import displaybridge { Bridge, Command, SimulatedBridge, TakenWrite }
+import ./pictures { meter }
 
-// The commands that the bridge has been sent, after the first `skipped` of them.
-pub fn commands_sent(skipped: Size = 0) -> List<Command> {
-  Bridge.send.calls[skipped..].map(call => call.args.command)
+// This only names the provider's type. Each helper uses the bridge of the test that calls it.
+with Bridge = SimulatedBridge.new(meter)
+
+// Runs the work, and returns the commands that it sent.
+pub fn commands_during(work: fn()) -> List<Command> {
+  earlier = Bridge.send.calls.size
+  work()
+  Bridge.send.calls[earlier..].map(call => call.args.command)
+}
+
+// Runs the work, and returns the writes that the bridge took from it.
+pub fn writes_during(work: fn()) -> List<TakenWrite> {
+  earlier = Bridge.writes.size
+  work()
+  copy Bridge.writes[earlier..]
 }
 
 // The page, column and length of each write.
