@@ -1,12 +1,11 @@
 // Bytes that noise adds to a write run on past its end, into columns that it wasn't meant for.
-import displaybridge { Bridge, Failure, Length, Mounting, Panel, Region, Resolution }
-import displaybridge { SimulatedBridge, TakenWrite }
-import ./helpers/calls { Call, each_drawing, perform_all, picture_after }
+import displaybridge { Bridge, Failure, Length, Mounting, Region, Resolution, SimulatedBridge }
+import ./helpers/calls { each_drawing, perform_all, picture_after }
 import ./helpers/faults { LostCall, Noise, NthByte }
 import ./helpers/links { Addition, LossyLink, NoisyLink }
 import ./helpers/panels { Longest, dark_panel, panel_showing, seen }
 import ./helpers/pictures { Areas, Side, block, speckled, wide_meter, with_lit }
-import ./helpers/traffic { bytes_in, spans_of, writes_during }
+import ./helpers/traffic { writes_during }
 
 with Bridge = SimulatedBridge.new(wide_meter)
 
@@ -27,16 +26,6 @@ test "beside a damaged region, the screen gets the picture's pixels and not the 
   link.add(1, Addition { after: 1, bytes: [0xff] })
   with Bridge = edit link { panel.show_region(with_lit([wide_meter.whole()]), region) }
   expect Bridge.screen() == with_lit([on_bridge]) and panel.picture == with_lit([region])
-}
-
-test "the rest of the page follows the damaged write, and is cut from its left" {
-  var panel = dark_panel(longest_write: 32)
-  frame = with_lit([Region { ..block, height: 16 }])
-  Bridge.corrupt_byte(1)
-  taken = writes_during(() => panel.show_changes(frame))
-  expect spans_of(taken)
-    == [(0, 20, 4), (0, 20, 4), (0, 24, 32), (0, 56, 32), (0, 88, 32), (0, 120, 8), (1, 20, 4)]
-  expect Bridge.screen() == frame
 }
 
 test "each piece of the rest of the page has its own attempts, and costs only itself" {
@@ -96,46 +85,4 @@ test "whatever bytes are added to any drawing, it leaves the picture on the scre
     expect seen(mounting) == picture
     expect panel.picture == picture
   }
-}
-
-test "a damaged piece costs itself and at most the rest of its page" (
-  width: Side,
-  height: Side,
-  areas: Areas,
-  longest: Longest,
-  choice: u8,
-) {
-  resolution = Resolution { width, height }
-  (calls, mounting) = (each_drawing(areas), each(Mounting.all))
-  with Bridge = SimulatedBridge.new(resolution) {
-    var panel = Panel.new(resolution, attempts: 2, longest, mounting)
-    sound = writes_to_draw(edit panel, calls, damaged_byte: none)
-    if sound.is_empty() { return }
-    at = Int(choice) % sound.size
-    damaged = sound[at]
-    noisy = writes_to_draw(edit panel, calls, damaged_byte: bytes_in(sound[..at]) + 1)
-
-    // The piece is tried again at once, and nothing else that a sound link takes is left out.
-    expect noisy[..at + 2] == sound[..at + 1] + [damaged]
-    var missing = copy sound[at + 1..], extra = List<TakenWrite>()
-    for write in noisy[at + 2..] {
-      if missing.first() == write { _ = missing.remove(0) } else { extra.push(write) }
-    }
-
-    expect missing.is_empty()
-    end = damaged.address.column + damaged.length
-    is_whole_picture = calls.any(call => call is :show(_, _) | :switch_on)
-    expect bytes_in(extra) <= if is_whole_picture { 0 } else { width - end }
-    for write in extra {
-      expect write.address.page == damaged.address.page and write.address.column >= end
-      expect write.length <= longest
-    }
-  }
-}
-
-// Starts from the same picture each time.
-fn writes_to_draw(edit panel: Panel, calls: [Call], damaged_byte: Int?) -> List<TakenWrite> {
-  panel.show(speckled(0, panel.picture.resolution))
-  if damaged_byte is some(nth) { Bridge.corrupt_byte(nth) }
-  writes_during(() => perform_all(calls, edit panel))
 }

@@ -1,9 +1,11 @@
-// Each call, and the shutdown after it fails, gets exactly the panel's number of attempts.
+// Each call, each piece and the shutdown after a failure get exactly the panel's number of
+// attempts.
 import displaybridge { Attempts, Bridge, Failure, Length, Mode, Panel, SimulatedBridge }
 import ./helpers/calls { each_call, perform }
 import ./helpers/links { Loss, LossyLink }
-import ./helpers/panels { running_panel }
-import ./helpers/pictures { meter, speckled }
+import ./helpers/panels { dark_panel, running_panel }
+import ./helpers/pictures { digit, meter, patched, speckled, top_line, wide_meter, with_lit }
+import ./helpers/traffic { bytes_in, spans_of, writes_during }
 
 with Bridge = SimulatedBridge.new(meter)
 
@@ -68,4 +70,54 @@ test "sleep gets past any one lost call" {
   link.lose(each(1..=calls_in_shutdown), each(Loss.all))
   with Bridge = edit link { panel.sleep() }
   expect Bridge.mode == :asleep and Bridge.rejected.is_empty()
+}
+
+test "when the attempts run out the panel is left asleep, and the next call draws what was missed" {
+  var panel = running_panel(attempts: 2)
+  Bridge.corrupt_byte(1)
+  Bridge.corrupt_byte(5)  // The region has 4 bytes, so this is in the second attempt.
+  expect panel.show_region(speckled(1), digit) fails Failure {
+    problem: :wrong_checksum(_),
+    mode: some(:asleep),
+  }
+
+  expect Bridge.mode == :asleep
+
+  panel.switch_on()
+  expect Bridge.screen() == patched(speckled(0), speckled(1), digit)
+}
+
+test "a piece that uses all of its attempts ends the call"
+    with Bridge = SimulatedBridge.new(wide_meter) {
+  var panel = Panel.new(wide_meter, longest_write: 32)
+  frame = speckled(1, wide_meter)
+  for nth in [33, 65, 97] { Bridge.corrupt_byte(nth) }
+  expect panel.show(frame) fails Failure { problem: :wrong_checksum(_), mode: some(:asleep) }
+  expect bytes_in(Bridge.writes) == 128 and Bridge.mode == :asleep
+
+  taken = writes_during(() => panel.show_changes(frame))
+  expect bytes_in(taken) == 1024 and Bridge.screen() == frame
+}
+
+test "troubles of different kinds share a piece's attempts, and the last one is named"
+    with Bridge = SimulatedBridge.new(wide_meter) {
+  attempts: Attempts = each(2, 3, 4)
+  var panel = dark_panel(attempts, longest_write: 32)
+
+  // The address is lost. Then the write is damaged, and its answer is lost before that's found.
+  Bridge.lose_command(2)
+  Bridge.lose_answer(4)
+  Bridge.corrupt_byte(1)
+  if attempts == 4 {
+    taken = writes_during(() => panel.show_changes(with_lit([top_line])))
+    expect spans_of(taken) == [(0, 0, 32), (0, 0, 32), (0, 32, 32), (0, 64, 32), (0, 96, 32)]
+    expect Bridge.screen() == with_lit([top_line])
+  } else {
+    taken = writes_during(() => {
+      expect panel.show_changes(with_lit([top_line])) fails Failure { problem, mode: some(:asleep) }
+        and if attempts == 2 { problem is :no_answer } else { problem is :wrong_checksum(_) }
+    })
+
+    expect bytes_in(taken) == 32
+  }
 }

@@ -2,7 +2,7 @@ import displaybridge { Bridge, Failure, Frame, Panel, Region, Resolution, Simula
 import displaybridge { WrongResolution }
 import ./helpers/panels { dark_panel, panel_showing }
 import ./helpers/pictures { Side, speckled, wide_digit, wide_meter, with_lit, with_pixels }
-import ./helpers/traffic { bytes_in, spans_of, writes_during }
+import ./helpers/traffic { spans_of, writes_during }
 
 with Bridge = SimulatedBridge.new(wide_meter)
 
@@ -53,13 +53,6 @@ test "after a failed drawing, the same frame is sent in full" {
   expect panel.picture == with_lit([wide_digit])
   Bridge.is_connected = true
   expect writes_for(edit panel, with_lit([wide_digit])) == whole_picture
-}
-
-test "a damaged change is drawn again, with the whole picture" {
-  var panel = dark_panel()
-  Bridge.corrupt_byte(each(1, 36))
-  taken = writes_during(() => panel.show_changes(with_lit([wide_digit])))
-  expect Bridge.screen() == with_lit([wide_digit]) and bytes_in(taken) == 36 + 1024
 }
 
 test "changes are found against the picture that a region left" {

@@ -1,10 +1,11 @@
-// Without pieces, a write that's answered as accepted and never arrives.
+// Writes that never arrive. The checksum can't always show that, but the unused address does.
 import displaybridge { Attempts, Bridge, Failure, Mounting, SimulatedBridge }
 import ./helpers/calls { each_drawing, perform_all, picture_after }
-import ./helpers/links { SwallowedWrite }
-import ./helpers/panels { panel_showing, seen }
+import ./helpers/faults { lose_command }
+import ./helpers/links { Loss, SwallowedWrite }
+import ./helpers/panels { dark_panel, panel_showing, seen }
 import ./helpers/pictures { Areas, block, corner_block, meter, speckled, wide_meter, with_lit }
-import ./helpers/traffic { writes_during }
+import ./helpers/traffic { bytes_in, command_of_write, writes_during }
 
 with Bridge = SimulatedBridge.new(wide_meter)
 
@@ -66,4 +67,29 @@ test "wherever a dropped write comes in any drawing, it uses one attempt, as rej
       expect seen(mounting) == picture
     }
   }
+}
+
+test "a write that never arrived is sent again, whatever was answered" {
+  var panel = dark_panel(attempts: 2, longest_write: 32)
+  whole = copy Bridge.writes
+  panel.show(speckled(1, wide_meter))
+  frame = with_lit([corner_block])
+  var link = SwallowedWrite {
+    nth: each(1, 2, 32),
+    answer: each(:accepted, :rejected, :timed_out, :malformed, :cut_short(:accepted)),
+  }
+
+  taken = writes_during(() => with Bridge = edit link { panel.show(frame) })
+  expect taken == whole and Bridge.screen() == frame
+}
+
+test "a lost write is sent again just if it didn't arrive, though the checksum can't tell" {
+  var panel = panel_showing(with_lit([wide_meter.whole()]), longest_write: 32)
+  whole = copy Bridge.writes
+  frame = with_lit([corner_block])
+  lose_command(command_of_write(3), each(Loss.all))
+  taken = writes_during(() => panel.show(frame))
+  expect taken == whole and bytes_in(taken) == 1024
+  expect Bridge.checksum == 0xffff_ffff and frame.checksum() == 0xffff_ffff
+  expect Bridge.screen() == frame
 }

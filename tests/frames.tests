@@ -69,19 +69,3 @@ test "a panel that's taller than the simulated bridge fails, even within the las
     expect Bridge.mode == :asleep and Bridge.rejected == [last_page, last_page, last_page]
   }
 }
-
-test "a kiosk's panel is drawn, with a corrupted byte near its end" {
-  resolution = Resolution { width: 800, height: 480 }
-  with Bridge = SimulatedBridge.new(resolution) {
-    var panel = Panel.new(resolution)
-    frame = speckled(1, resolution)
-    Bridge.corrupt_byte(47_999)
-    panel.show(frame)
-    expect Bridge.screen() == frame and Bridge.checksum == frame.checksum()
-  }
-}
-
-test "a refusal names both sizes" {
-  refusal = WrongResolution { expected: meter, given: Resolution { width: 8, height: 32 } }
-  expect "{refusal}" == "the picture is 8x32, but the panel is 6x20"
-}

@@ -1,11 +1,12 @@
 // Long mixes of calls and faults, checked against a frame that's drawn a pixel at a time.
 import displaybridge { Attempts, Bridge, Failure, Frame, Length, Mounting, Panel, SimulatedBridge }
+import displaybridge { TakenWrite }
 import ./helpers/calls { Call, Stamp, perform, picture_after }
-import ./helpers/faults { Fault, LostCall, inject }
+import ./helpers/faults { Fault, LostCall, NthByte, inject, lose_command }
 import ./helpers/links { LossyLink }
-import ./helpers/panels { seen }
-import ./helpers/pictures { Corners, meter }
-import ./helpers/traffic { expect_wake_before_display_on }
+import ./helpers/panels { Longest, running_panel, seen }
+import ./helpers/pictures { Corners, corner_block, meter, speckled }
+import ./helpers/traffic { calls_before_pieces, expect_wake_before_display_on }
 
 with Bridge = SimulatedBridge.new(meter)
 
@@ -135,4 +136,42 @@ test "so does a call that draws in pieces" {
 
 test "so does a call on an upside-down panel" {
   simulate_calls(attempts: 3, longest_write: each<Length?>(none, 4), mounting: :upside_down)
+}
+
+// With `is_stuck`, the bytes are ff ff ff ff and then zeros, which leave the checksum unchanged.
+test "given enough attempts, only a damaged piece is ever taken twice" (
+  damaged: List<NthByte>,
+  lost_commands: List<LostCall>,
+  lost_calls: List<LostCall>,
+  longest: Longest,
+  is_stuck: Bool,
+) {
+  with Bridge = SimulatedBridge.new(meter) {
+    attempts = damaged.size + lost_commands.size + lost_calls.size + 1
+    var panel = running_panel(attempts, longest_write: longest)
+    pieces = copy Bridge.writes
+
+    var frame = if is_stuck { Frame.new(meter) } else { speckled(1) }
+    frame.fill(corner_block)
+
+    // Each fault falls within the pieces, or after them.
+    var link = LossyLink.new()
+    for nth in damaged { Bridge.corrupt_byte(nth) }
+    for lost in lost_commands { lose_command(1 + lost.nth, lost.loss) }
+    for lost in lost_calls { link.lose(calls_before_pieces + lost.nth, lost.loss) }
+    with Bridge = edit link { panel.show(frame) }
+
+    // Each piece is taken again and again, until none of its bytes is damaged.
+    var expected = List<TakenWrite>(), received = 0
+    for piece in pieces {
+      loop {
+        expected.push(piece)
+        received += piece.length
+        if not damaged.any(nth => received - piece.length < nth <= received) { break }
+      }
+    }
+
+    expect Bridge.writes == pieces + expected and Bridge.screen() == frame
+    expect expected != pieces or Bridge.checksum == frame.checksum()
+  }
 }

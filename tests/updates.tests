@@ -56,18 +56,6 @@ test "an update of thousands of regions is drawn in full, with nothing else sent
   }
 }
 
-test "a corrupted byte is noticed in any region of an update" {
-  var panel = running_panel()
-  var update = panel.begin_update()
-  for x in 0..6 {
-    add_or_panic(edit update, speckled(1), Region { x, y: 0, width: 1, height: 20 })
-  }
-
-  Bridge.corrupt_byte(each(1..=18))
-  panel.commit(take update)
-  expect Bridge.screen() == speckled(1)
-}
-
 test "an update keeps its other regions when one is refused" {
   var panel = running_panel()
   var update = panel.begin_update()

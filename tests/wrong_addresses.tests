@@ -1,9 +1,10 @@
 // The checksum doesn't show where bytes went, so a write has to wait for the right address.
-import displaybridge { Address, Bridge, Length, Mounting, Region, Resolution, SimulatedBridge }
+import displaybridge { Address, Bridge, Failure, Length, Mounting, Region, Resolution }
+import displaybridge { SimulatedBridge }
 import ./helpers/links { GarbledLink }
-import ./helpers/panels { dark_panel, panel_showing, seen }
-import ./helpers/pictures { block, patched, speckled, wide_meter, with_lit }
-import ./helpers/traffic { writes_during }
+import ./helpers/panels { dark_panel, panel_showing, running_panel, seen }
+import ./helpers/pictures { block, digit, meter, patched, speckled, top_line, wide_meter, with_lit }
+import ./helpers/traffic { commands_during, spans_of, writes_during }
 
 with Bridge = SimulatedBridge.new(wide_meter)
 
@@ -67,4 +68,47 @@ type Column = Size where it <= 6
 test "nor at one with several parts wrong" (page: Page, column: Column, rows: u8) {
   garbled = Address { page, column, rows }
   expect_no_write_at(garbled, each(1, 2), each<Length?>(none, 2), each(Mounting.all))
+}
+
+test "pixels aren't written to an address that was damaged on its way"
+    with Bridge = SimulatedBridge.new(meter) {
+  var panel = running_panel()
+  var link = GarbledLink { address: Address { page: 0, column: 0, rows: 0xff }, nth: none }
+  sent = commands_during(() => {
+    with Bridge = edit link {
+      expect panel.show_region(speckled(1), digit) fails Failure {
+        problem: :wrong_address,
+        mode: some(:asleep),
+      }
+    }
+  })
+
+  // The retries draw the whole picture, whose first page does belong in that corner.
+  expect sent.all(command => command is not :write([_, _]))
+}
+
+test "damage to any one part of an address is noticed, and the picture is drawn again"
+    with Bridge = SimulatedBridge.new(meter) {
+  var panel = running_panel()
+  sent = Address { page: 0, column: 1, rows: 0xe0 }
+  var link = GarbledLink {
+    address: each(
+      Address { ..sent, page: 1 },
+      Address { ..sent, column: 2 },
+      Address { ..sent, rows: 0xff },
+    ),
+    nth: 1,
+  }
+
+  with Bridge = edit link { panel.show_region(speckled(1), digit) }
+  expect Bridge.screen() == patched(speckled(0), speckled(1), digit)
+  expect Bridge.send(:clear_checksum).calls.size == 3
+}
+
+test "a wrong address costs no bytes" {
+  var panel = dark_panel(attempts: 2, longest_write: 32)
+  var link = GarbledLink { address: Address { page: 3, column: 0, rows: 0xff }, nth: 1 }
+  taken = writes_during(() => with Bridge = edit link { panel.show_changes(with_lit([top_line])) })
+  expect spans_of(taken) == [(0, 0, 32), (0, 32, 32)]
+  expect Bridge.screen() == with_lit([top_line])
 }

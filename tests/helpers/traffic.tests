@@ -31,3 +31,10 @@ pub fn expect_wake_before_display_on() {
     command != :display_on or Bridge.send(:wake) returned :accepted
   }
 }
+
+// On a bridge that's on, a drawing makes four calls before its first piece, and five for each.
+pub const calls_before_pieces = 4
+pub const calls_in_piece = 5
+
+// Of its commands, `clear_checksum` comes first, and then each piece's address and write.
+pub fn command_of_write(nth: Int) -> Int { 1 + 2 * nth }

@@ -1,14 +1,73 @@
-// After a cancel, Stet allows the shutdown 5 seconds, and the port allows each call one.
+// Calls whose task is canceled, or whose deadline passes.
 import displaybridge { Bridge, Failure, Length, Panel, SimulatedBridge }
 import sim
 import tasks
 import ./helpers/calls { Call, each_call, perform }
 import ./helpers/links { DelayedLink, Loss, LossyLink }
-import ./helpers/panels { running_panel }
-import ./helpers/pictures { meter, speckled }
+import ./helpers/panels { dark_panel, running_panel }
+import ./helpers/pictures { meter, speckled, top_line, wide_meter, with_lit }
+import ./helpers/traffic { calls_before_pieces, calls_in_piece, writes_during }
 
 with Bridge = SimulatedBridge.new(meter)
 
+test "a call that's canceled partway still puts the panel to sleep" {
+  sim.set_max_delay(0ms)
+  var panel = running_panel()
+  deadline = 5ms + 10ms * each(0..16)  // The drawing has 7 commands and 9 status reads.
+  with Bridge = (DelayedLink { delay: 10ms }) {
+    expect tasks.limit_waits(deadline, () => panel.show(speckled(1))) fails Failure {
+      problem: :canceled,
+      mode: some(:asleep),
+    }
+  }
+
+  expect Bridge.mode == :asleep and Bridge.rejected.is_empty()
+}
+
+test "a call that's canceled isn't retried" {
+  var panel = running_panel()
+  if each(true, false) {
+    Bridge.send.answer_next(:canceled)
+  } else {
+    Bridge.status.answer_next(:canceled)
+  }
+
+  expect panel.show(speckled(1)) fails Failure { problem: :canceled, mode: some(:asleep) }
+}
+
+test "a canceled piece isn't retried" with Bridge = SimulatedBridge.new(wide_meter) {
+  var panel = dark_panel(longest_write: 32)
+  panel.switch_on()  // This leaves the checksum cleared, so the next command can be skipped.
+  Bridge.send.answer_next(:accepted)
+  Bridge.send.answer_next(:canceled)
+  taken = writes_during(() => {
+    expect panel.show(with_lit([top_line])) fails Failure {
+      problem: :canceled,
+      mode: some(:asleep),
+    }
+  })
+
+  expect taken.is_empty() and Bridge.mode == :asleep
+}
+
+test "a deadline in any call of a piece ends the drawing, and leaves the panel asleep"
+    with Bridge = SimulatedBridge.new(wide_meter) {
+  sim.set_max_delay(0ms)
+  var panel = dark_panel(longest_write: 32)
+  deadline = 5ms + 10ms * (calls_before_pieces + each(0..calls_in_piece))
+  taken = writes_during(() => {
+    with Bridge = (DelayedLink { delay: 10ms }) {
+      expect tasks.limit_waits(deadline, () => panel.show(with_lit([top_line]))) fails Failure {
+        problem: :canceled,
+        mode: some(:asleep),
+      }
+    }
+  })
+
+  expect taken.size <= 1 and Bridge.mode == :asleep
+}
+
+// After a cancel, Stet allows the shutdown 5 seconds, and the port allows each call one.
 const slowest_link = DelayedLink { delay: 990ms }
 
 // On that link, this is in a drawing's 8th call, just after it has written its first page.
