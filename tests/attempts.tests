@@ -32,7 +32,7 @@ test "a call gives up after its last attempt, and the shutdown then gets as many
   expect Bridge.mode == :asleep
 }
 
-test "after a shutdown that fails, the mode is asked for as many times" {
+test "after a shutdown that fails, the mode is asked for once for each attempt" {
   attempts: Attempts = each(1, 2, 5)
   var panel = running_panel(attempts)
   (unanswered, mode) = each<(Int, Mode?)>((0, :on), (attempts - 1, :on), (attempts, none))

@@ -129,7 +129,7 @@ fn perform_until_canceled(call: Call, edit panel: Panel, timing: Timing) -> Fail
   none
 }
 
-test "on any link that answers in time, a canceled call leaves it asleep" (timing: Timing) {
+test "on any link that answers in time, a cancel leaves the panel asleep" (timing: Timing) {
   sim.set_max_delay(0ms)
   var panel = running_panel(attempts: each(1, 3), longest_write: each<Length?>(none, 4))
   failure = perform_until_canceled(each_call(), edit panel, timing) else return

@@ -23,7 +23,7 @@ test "only a changed digit is sent, until the panel has slept" {
   expect writes_for(edit panel, with_lit([wide_digit])) == whole_picture
 }
 
-test "runs are joined across three unchanged columns, but not four" {
+test "runs of changed columns are joined across three unchanged columns, but not four" {
   var panel = dark_panel()
   frame = with_pixels([(10, 0), (14, 7), (19, 3), (19, 8)])
   expect writes_for(edit panel, frame) == [(0, 10, 5), (0, 19, 1), (1, 19, 1)]
@@ -102,7 +102,11 @@ fn expected_writes(earlier: Frame, later: Frame) -> List<(Int, Int, Int)> {
 
 type Flips = List<(u8, u8)> where it.size <= 40
 
-test "the writes for any change follow the rule" (width: Side, height: Side, flips: Flips) {
+test "the writes for any change are its runs of changed columns" (
+  width: Side,
+  height: Side,
+  flips: Flips,
+) {
   resolution = Resolution { width, height }
   earlier = speckled(1, resolution)
   var later = copy earlier

@@ -69,7 +69,7 @@ test "wherever a dropped write comes in any drawing, it uses one attempt, as rej
   }
 }
 
-test "a write that never arrived is sent again, whatever was answered" {
+test "a piece that never arrived is sent again, whatever was answered" {
   var panel = dark_panel(attempts: 2, longest_write: 32)
   whole = copy Bridge.writes
   panel.show(speckled(1, wide_meter))
@@ -83,7 +83,7 @@ test "a write that never arrived is sent again, whatever was answered" {
   expect taken == whole and Bridge.screen() == frame
 }
 
-test "a lost write is sent again just if it didn't arrive, though the checksum can't tell" {
+test "a lost piece is sent again just if it didn't arrive, though the checksum can't tell" {
   var panel = panel_showing(with_lit([wide_meter.whole()]), longest_write: 32)
   whole = copy Bridge.writes
   frame = with_lit([corner_block])

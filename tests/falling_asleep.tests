@@ -38,7 +38,8 @@ test "a bridge that falls asleep after a piece gets the whole picture"
   expect bytes_in(taken) == 1056 and Bridge.screen() == with_lit([top_line])
 }
 
-test "each sleep uses one of the call's attempts" with Bridge = SimulatedBridge.new(wide_meter) {
+test "with pieces, each sleep uses one of the call's attempts"
+    with Bridge = SimulatedBridge.new(wide_meter) {
   attempts: Attempts = each(1, 2, 3)
   var panel = dark_panel(attempts, longest_write: 32)
 

@@ -44,7 +44,7 @@ test "any lost call in each piece costs no bytes, and leaves the checksum as it 
   expect Bridge.screen() == frame and Bridge.checksum == frame.checksum()
 }
 
-test "a lost call in a change doesn't cost the rest of its page"
+test "with pieces, a lost call in a change doesn't cost the rest of its page"
     with Bridge = SimulatedBridge.new(wide_meter) {
   var panel = dark_panel(attempts: 2, longest_write: 32), link = LossyLink.new()
   link.lose(calls_before_pieces + each(1..=2 * calls_in_piece), each(Loss.all))

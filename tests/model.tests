@@ -67,7 +67,9 @@ test "whatever the bridge does, a call does its job or leaves a known mode" (ste
 type LossyStep { lost_calls: List<LostCall>, faults: List<Fault>, call: Call }
 type LossySteps = List<LossyStep> where it.size <= 12
 
-test "with lost calls as well, a call does its job or reports the true mode" (steps: LossySteps) {
+test "with lost calls and a faulty bridge, a call does its job or reports the true mode" (
+  steps: LossySteps,
+) {
   mounting = each(Mounting.all)
   var panel = strict_panel(attempts: 2, each_longest_write(), mounting)
   var model = Frame.new(meter)
@@ -130,11 +132,11 @@ test "whatever the link loses or delays, a call does its job or reports the true
   simulate_calls(attempts: each(1, 3), longest_write: none)
 }
 
-test "so does a call that draws in pieces" {
+test "in pieces, whatever the link loses or delays, a call does its job or reports the true mode" {
   simulate_calls(attempts: each(1, 3), longest_write: 4)
 }
 
-test "so does a call on an upside-down panel" {
+test "upside down, whatever the link loses or delays, a call does its job or reports the true mode" {
   simulate_calls(attempts: 3, longest_write: each<Length?>(none, 4), mounting: :upside_down)
 }
 

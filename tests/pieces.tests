@@ -19,7 +19,7 @@ test "each page is cut from its left, to suit a bridge with a small buffer" {
   expect Bridge.rejected.is_empty()
 }
 
-test "changes are joined into runs first, and then cut" {
+test "changes are joined into runs first, and then cut into pieces" {
   var panel = dark_panel(longest_write: 2)
   frame = with_pixels([(10, 0), (14, 7), (19, 3), (19, 8)])
   taken = writes_during(() => panel.show_changes(frame))
@@ -27,7 +27,7 @@ test "changes are joined into runs first, and then cut" {
   expect Bridge.screen() == frame
 }
 
-test "no call sends a longer write, even to restore the picture" {
+test "no call sends a write that's too long, even to restore the picture" {
   with Bridge = SimulatedBridge.new(meter) {
     var panel = Panel.new(meter, attempts: 1, longest_write: 1)
     Bridge.longest_write = 1
@@ -39,7 +39,7 @@ test "no call sends a longer write, even to restore the picture" {
   }
 }
 
-test "with nothing to send, the bridge is still checked" {
+test "with no piece to send, the bridge is still checked" {
   var panel = Panel.new(wide_meter, longest_write: 32)
   frame = speckled(1, wide_meter)
   expect writes_during(() => panel.show(frame)).size == 32

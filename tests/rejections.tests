@@ -23,7 +23,7 @@ test "a rejected piece is tried as often as the panel says, and the call doesn't
   expect Bridge.rejected.size == attempts and Bridge.send(:clear_checksum).calls.size == 1
 }
 
-test "a rejected write is sent again, even if its address is gone and the checksum fits" {
+test "a rejected piece is sent again, even if its address is gone and the checksum fits" {
   var panel = dark_panel(attempts: 2, longest_write: 32), link = ForgetfulLink { nth: 2 }
   panel.show(speckled(1, wide_meter))
   frame = with_lit([corner_block])

@@ -16,7 +16,7 @@ fn bring_to(mode: Mode) {
   if mode == :on { send_all([:display_on]) }
 }
 
-test "it starts asleep" with displaybridge {
+test "the simulated bridge starts asleep" with displaybridge {
   expect Bridge.status() == :ok(Status { mode: :asleep, address: none, checksum: 0 })
 }
 
@@ -117,26 +117,26 @@ test "a corrupted byte reaches the screen and the checksum, once" {
   expect not Bridge.screen().is_lit(1, 0)
 }
 
-test "it can fall asleep after a command" {
+test "the simulated bridge can fall asleep after a command" {
   Bridge.fall_asleep_after_command(2)
   send_all([:wake, :display_on])
   expect Bridge.mode == :asleep
 }
 
-test "it can fall asleep as a command arrives, and then rejects it" {
+test "the simulated bridge can fall asleep as a command arrives, and then rejects it" {
   Bridge.fall_asleep_during_command(2)
   send_all([:wake])
   expect Bridge.mode == :awake
   expect Bridge.send(:display_on) == :rejected and Bridge.mode == :asleep
 }
 
-test "nothing gets through while it's disconnected" {
+test "nothing gets through while the simulated bridge is disconnected" {
   Bridge.is_connected = false
   expect Bridge.send(:wake) == :link_down and Bridge.status() == :link_down
   expect Bridge.mode == :asleep
 }
 
-test "it lists the writes that it took, even from before a sleep" {
+test "the simulated bridge lists the writes that it took, even from before a sleep" {
   bring_to(:on)
   lower = Address { page: 1, column: 2, rows: 0x03 }
   send_all([:set_page(top_left), :write([1, 2, 3]), :set_page(lower), :write([1])])
@@ -146,7 +146,7 @@ test "it lists the writes that it took, even from before a sleep" {
     == [TakenWrite { address: top_left, length: 3 }, TakenWrite { address: lower, length: 1 }]
 }
 
-test "it rejects a write that's longer than its longest" {
+test "the simulated bridge rejects a write that's longer than its longest" {
   bring_to(:on)
   Bridge.longest_write = 2
   send_all([:set_page(top_left)])

@@ -103,7 +103,7 @@ test "a restarted host doesn't leave the old picture around its region" {
   expect Bridge.screen() == patched(Frame.new(meter), speckled(1), digit)
 }
 
-test "what doesn't fit is refused, and nothing is sent" {
+test "a region or an update that doesn't fit is refused, and nothing is sent" {
   var panel = Panel.new(meter)
   region = each(Region { ..digit, x: -1 }, Region { ..digit, x: 5 }, Region { ..digit, y: 15 })
   expect panel.show_region(speckled(1), region) fails OutsidePanel { region, resolution: meter }

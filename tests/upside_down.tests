@@ -9,7 +9,7 @@ import ./helpers/traffic { bytes_in, commands_during, spans_of, writes_during }
 
 with Bridge = SimulatedBridge.new(wide_meter)
 
-test "a frame is turned, and sent from the bridge's top page down" {
+test "upside down, a frame is turned, and sent from the bridge's top page down" {
   var panel = Panel.new(wide_meter, mounting: :upside_down)
   frame = with_pixels([(0, 0), (5, 10)])
   panel.show(frame)
@@ -27,14 +27,14 @@ test "a frame's checksum for the panel's mounting is the one that the bridge rep
   expect frame.checksum(panel.mounting) != frame.checksum()
 }
 
-test "a region is turned" {
+test "upside down, a region is turned" {
   var panel = dark_panel(mounting: :upside_down)
   taken = writes_during(() => panel.show_region(with_lit([wide_digit]), wide_digit))
   expect spans_of(taken) == [(3, 76, 12), (4, 76, 12), (5, 76, 12)]
   expect Bridge.screen() == with_lit([Region { ..wide_digit, x: 76, y: 28 }])
 }
 
-test "changes are joined and cut from the bridge's left" {
+test "upside down, changes are joined and cut from the bridge's left" {
   longest_write = each<Length?>(none, 2)
   var panel = dark_panel(longest_write: longest_write, mounting: :upside_down)
   frame = with_pixels([(10, 0), (14, 7), (19, 3), (19, 8)])
@@ -50,7 +50,7 @@ test "changes are joined and cut from the bridge's left" {
   expect writes_during(() => panel.show_changes(frame)).is_empty()
 }
 
-test "an update's regions go in the order that they were added, whichever panel opened it" {
+test "upside down, an update's regions keep their order, whichever panel opened it" {
   var panel = dark_panel(mounting: :upside_down)
   lit = with_lit([wide_meter.whole()])
   taken = writes_during(() => {
@@ -71,7 +71,7 @@ test "an update's regions go in the order that they were added, whichever panel 
   expect panel.picture == with_lit([Region { x: 0, y: 0, width: 8, height: 8 }])
 }
 
-test "a restored picture is turned" {
+test "upside down, a restored picture is turned" {
   var panel = panel_showing(with_pixels([(3, 1)]), mounting: :upside_down)
   Bridge.fall_asleep()
   taken = writes_during(() => panel.switch_on())
@@ -79,7 +79,7 @@ test "a restored picture is turned" {
   expect Bridge.screen() == with_pixels([(124, 62)])
 }
 
-test "a refusal names the region as it was given" {
+test "upside down, a refusal names the region as it was given" {
   var panel = Panel.new(wide_meter, mounting: :upside_down)
   region = Region { x: 120, y: 0, width: 16, height: 8 }
   expect panel.show_region(Frame.new(wide_meter), region) fails OutsidePanel {
@@ -115,7 +115,7 @@ fn commands_for(
   })
 }
 
-test "it sends just what a program that turned everything by hand would" (
+test "an upside-down panel sends just what turning everything by hand would" (
   width: Side,
   height: Side,
   areas: Areas,

@@ -65,12 +65,16 @@ test "nothing is written at an address with any one part wrong, in either direct
 type Page = Size where it <= 4
 type Column = Size where it <= 6
 
-test "nor at one with several parts wrong" (page: Page, column: Column, rows: u8) {
+test "nothing is written at an address with several parts wrong" (
+  page: Page,
+  column: Column,
+  rows: u8,
+) {
   garbled = Address { page, column, rows }
   expect_no_write_at(garbled, each(1, 2), each<Length?>(none, 2), each(Mounting.all))
 }
 
-test "pixels aren't written to an address that was damaged on its way"
+test "if every address is damaged, the call fails with nothing written in the wrong place"
     with Bridge = SimulatedBridge.new(meter) {
   var panel = running_panel()
   var link = GarbledLink { address: Address { page: 0, column: 0, rows: 0xff }, nth: none }
@@ -105,7 +109,7 @@ test "damage to any one part of an address is noticed, and the picture is drawn 
   expect Bridge.send(:clear_checksum).calls.size == 3
 }
 
-test "a wrong address costs no bytes" {
+test "with pieces, a wrong address costs no bytes" {
   var panel = dark_panel(attempts: 2, longest_write: 32)
   var link = GarbledLink { address: Address { page: 3, column: 0, rows: 0xff }, nth: 1 }
   taken = writes_during(() => with Bridge = edit link { panel.show_changes(with_lit([top_line])) })
