@@ -40,15 +40,17 @@ fn expect_no_write_at(garbled: Address, nth: Int, longest_write: Length?, mounti
     var panel = panel_showing(speckled(0, small), attempts: 2, longest_write, mounting)
     whole = copy Bridge.writes
     var link = GarbledLink { address: garbled, nth }
+    earlier_starts = Bridge.send(:clear_checksum).calls.size
     taken = writes_during(() => {
       with Bridge = edit link { panel.show_region(speckled(1, small), middle) }
     })
 
+    starts = Bridge.send(:clear_checksum).calls.size - earlier_starts
     if longest_write is none and garbled != addresses[nth - 1] {
       expect taken[..nth - 1].map(write => write.address) == addresses[..nth - 1]
-      expect taken[nth - 1..] == whole
+      expect taken[nth - 1..] == whole and starts == 2
     } else {
-      expect taken.map(write => write.address) == addresses
+      expect taken.map(write => write.address) == addresses and starts == 1
     }
 
     picture = patched(speckled(0, small), speckled(1, small), middle)
@@ -89,24 +91,6 @@ test "if every address is damaged, the call fails with nothing written in the wr
 
   // The retries draw the whole picture, whose first page does belong in that corner.
   expect sent.all(command => command is not :write([_, _]))
-}
-
-test "damage to any one part of an address is noticed, and the picture is drawn again"
-    with Bridge = SimulatedBridge.new(meter) {
-  var panel = running_panel()
-  sent = Address { page: 0, column: 1, rows: 0xe0 }
-  var link = GarbledLink {
-    address: each(
-      Address { ..sent, page: 1 },
-      Address { ..sent, column: 2 },
-      Address { ..sent, rows: 0xff },
-    ),
-    nth: 1,
-  }
-
-  with Bridge = edit link { panel.show_region(speckled(1), digit) }
-  expect Bridge.screen() == patched(speckled(0), speckled(1), digit)
-  expect Bridge.send(:clear_checksum).calls.size == 3
 }
 
 test "with pieces, a wrong address costs no bytes" {
