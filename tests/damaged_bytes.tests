@@ -1,5 +1,6 @@
 // Bytes that are changed on their way, which the checksum shows.
-import displaybridge { Bridge, Failure, Mismatch, Panel, Region, Resolution, SimulatedBridge }
+import displaybridge { Bridge, Failure, Frame, Mismatch, Panel, Region, Resolution }
+import displaybridge { SimulatedBridge }
 import ./helpers/calls { add_or_panic }
 import ./helpers/panels { dark_panel, running_panel }
 import ./helpers/pictures { meter, speckled, wide_digit, wide_meter, with_lit }
@@ -16,17 +17,28 @@ test "a corrupted byte is noticed and drawn again" {
   expect Bridge.send(:clear_checksum).calls.size == 2
 }
 
-test "damage that the checksum shows after one write is drawn again, though the next hides it" {
-  // Five bytes in a row that are flipped in this way leave a CRC-32 as it was. These begin in one
-  // page of 6 bytes and end in the next.
-  first = each(0, 6) + each(3..=6)
+// Flips five bytes in a row, in a way that leaves a CRC-32 as it was once all of them are in.
+fn corrupt_and_cancel_out(first: Int) {
   flips: List<u8> = [0x41, 0x06, 0x71, 0xdb, 0x01]
   for at, bits in flips { Bridge.corrupt_byte(first + at, flips: bits) }
+}
+
+test "damage that the checksum shows after one write is drawn again, though the next hides it" {
+  corrupt_and_cancel_out(each(0, 6) + each(3..=6))  // From one page of 6 bytes into the next.
   var panel = running_panel(attempts: 2)
   taken = copy Bridge.writes
   expect Bridge.screen() == speckled(0)
   whole = writes_during(() => panel.show(speckled(0)))
   expect taken == whole + whole
+}
+
+test "a spoiled attempt sends all of its writes, and names the checksum that was wrong"
+    with Bridge = SimulatedBridge.new(wide_meter) {
+  var panel = Panel.new(wide_meter, attempts: 1)
+  corrupt_and_cancel_out(126)
+  expect panel.show(Frame.new(wide_meter)) fails Failure(failure)
+    and "{failure}" == "the checksum was c2a8fb46, not c2a8fa9d, and the panel is now asleep"
+  expect Bridge.writes.size == 8
 }
 
 test "a wrong checksum is reported with what was expected and what arrived" {

@@ -1,9 +1,10 @@
 // With pieces, a damaged byte costs its own piece, and at most the rest of its page.
 import displaybridge { Bridge, Frame, Mounting, Panel, Region, Resolution, SimulatedBridge }
 import displaybridge { TakenWrite }
-import ./helpers/calls { Call, each_drawing, perform_all }
-import ./helpers/panels { Longest, dark_panel }
-import ./helpers/pictures { Areas, Side, block, speckled, wide_meter, with_lit }
+import ./helpers/calls { Call, add_or_panic, each_drawing, perform_all }
+import ./helpers/panels { Longest, dark_panel, panel_showing }
+import ./helpers/pictures { Areas, Side, block, speckled, top_line, wide_meter, with_lit }
+import ./helpers/pictures { with_pixels }
 import ./helpers/traffic { bytes_in, spans_of, writes_during }
 
 with Bridge = SimulatedBridge.new(wide_meter)
@@ -34,6 +35,42 @@ test "the rest of the page follows the damaged write, and is cut from its left" 
   expect spans_of(taken)
     == [(0, 20, 4), (0, 20, 4), (0, 24, 32), (0, 56, 32), (0, 88, 32), (0, 120, 8), (1, 20, 4)]
   expect Bridge.screen() == frame
+}
+
+test "the rest of the page is sent once, however many pieces of the write were damaged" {
+  var panel = dark_panel(longest_write: 32)
+  for nth in [1, 65] { Bridge.corrupt_byte(nth) }
+  taken = writes_during(() => panel.show_changes(with_lit([top_line])))
+  expect spans_of(taken) == [0, 0, 32, 32, 64, 96].map(column => (0, column, 32))
+  expect Bridge.screen() == with_lit([top_line])
+}
+
+test "in an update, the rest of the page comes before the later regions" {
+  var panel = dark_panel(longest_write: 32)
+  (lit, dark) = (with_lit([wide_meter.whole()]), Frame.new(wide_meter))
+  Bridge.corrupt_byte(1)
+  taken = writes_during(() => {
+    var update = panel.begin_update()
+    add_or_panic(edit update, lit, block)
+    add_or_panic(edit update, lit, Region { ..block, x: 30 })
+    add_or_panic(edit update, dark, Region { ..block, x: 32 })
+    panel.commit(take update)
+  })
+
+  rest_of_page: List<(Int, Int, Int)> = [(0, 24, 32), (0, 56, 32), (0, 88, 32), (0, 120, 8)]
+  expect spans_of(taken) == [(0, 20, 4), (0, 20, 4)] + rest_of_page + [(0, 30, 4), (0, 32, 4)]
+  expect Bridge.screen() == with_lit([block, Region { ..block, x: 30, width: 2 }])
+}
+
+test "upside down, the rest of a partly visible page has only its visible rows" {
+  resolution = Resolution { width: 10, height: 13 }
+  with Bridge = SimulatedBridge.new(resolution) {
+    var panel = panel_showing(Frame.new(resolution), longest_write: 4, mounting: :upside_down)
+    Bridge.corrupt_byte(1)
+    taken = writes_during(() => panel.show_changes(with_pixels([(8, 0)], resolution)))
+    expect spans_of(taken) == [(1, 1, 1), (1, 1, 1), (1, 2, 4), (1, 6, 4)]
+    expect Bridge.screen() == with_pixels([(1, 12)], resolution) and Bridge.rejected.is_empty()
+  }
 }
 
 test "a damaged piece costs itself and at most the rest of its page" (

@@ -1,5 +1,9 @@
-import displaybridge { Address, Bridge, Command, Failure, Mode, Panel, SimulatedBridge, Status }
-import ./helpers/pictures { meter }
+import displaybridge { Address, Bridge, Command, Failure, Mode, Panel, Region, SimulatedBridge }
+import displaybridge { Status }
+import sim
+import tasks
+import ./helpers/links { PanickingLink }
+import ./helpers/pictures { meter, wide_meter, with_lit }
 import ./helpers/traffic { commands_during, expect_wake_before_display_on }
 
 with Bridge = SimulatedBridge.new(meter)
@@ -69,4 +73,16 @@ test "a restarted host carries on from whichever mode it finds" {
   }
 
   expect Bridge.rejected.is_empty()
+}
+
+test "a provider that panics skips the shutdown, and leaves a half-drawn picture showing"
+    with Bridge = SimulatedBridge.new(wide_meter) {
+  sim.allow_panics(1)
+  expect tasks.isolated(() => {
+    var panel = Panel.new(wide_meter), link = PanickingLink { nth: 8 }
+    with Bridge = edit link { panel.show(with_lit([wide_meter.whole()])) }
+  }) fails tasks.StopReport { .. }
+
+  expect Bridge.mode == :on
+  expect Bridge.screen() == with_lit([Region { ..wide_meter.whole(), height: 16 }])
 }

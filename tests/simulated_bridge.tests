@@ -2,6 +2,7 @@
 import crc
 import displaybridge { Address, Bridge, Command, Mode, Resolution, SimulatedBridge, Status }
 import displaybridge { TakenWrite }
+import ./helpers/pictures { wide_meter, with_pixels }
 
 with Bridge = SimulatedBridge.new(Resolution { width: 3, height: 10 })
 
@@ -115,6 +116,14 @@ test "a corrupted byte reaches the screen and the checksum, once" {
   expect Bridge.screen().is_lit(1, 0) and Bridge.checksum == crc.crc32(0, [0, 1, 0])
   send_all([:set_page(top_left), :write([0, 0, 0])])
   expect not Bridge.screen().is_lit(1, 0)
+}
+
+test "a second corruption of the same byte replaces the first"
+    with Bridge = SimulatedBridge.new(wide_meter) {
+  Bridge.corrupt_byte(flips: 0x01)
+  Bridge.corrupt_byte(flips: 0x02)
+  send_all([:wake, :display_on, :set_page(top_left), :write([0, 0])])
+  expect Bridge.screen() == with_pixels([(0, 1)])
 }
 
 test "the simulated bridge can fall asleep after a command" {

@@ -2,8 +2,8 @@ import displaybridge { Address, Bridge, Frame, OutsidePanel, Panel, Region, Reso
 import displaybridge { SimulatedBridge, WrongResolution }
 import ./helpers/calls { add_or_panic }
 import ./helpers/panels { panel_showing, running_panel }
-import ./helpers/pictures { digit, meter, patched, speckled, wide_meter, with_lit }
-import ./helpers/traffic { commands_during }
+import ./helpers/pictures { digit, meter, patched, speckled, wide_meter, with_lit, with_pixels }
+import ./helpers/traffic { commands_during, writes_during }
 
 with Bridge = SimulatedBridge.new(meter)
 
@@ -120,4 +120,20 @@ test "a region or an update that doesn't fit is refused, and nothing is sent" {
   }
 
   expect Bridge.send never called
+}
+
+test "an empty region sends no write at the panel's edge, and is refused past it"
+    with Bridge = SimulatedBridge.new(wide_meter) {
+  var panel = panel_showing(with_pixels([(0, 0)]))
+  dark = Frame.new(wide_meter)
+  at_edge = Region { x: 128, y: 64, width: 0, height: 0 }
+  expect writes_during(() => panel.show_region(dark, at_edge)).is_empty()
+  expect Bridge.screen() == with_pixels([(0, 0)]) and panel.status().checksum == 0
+
+  region = Region { ..at_edge, x: 129, y: 0 }
+  sent = commands_during(() => {
+    expect panel.show_region(dark, region) fails OutsidePanel { region, resolution: wide_meter }
+  })
+
+  expect sent.is_empty()
 }

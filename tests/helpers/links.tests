@@ -112,3 +112,16 @@ pub ForgetfulLink is Bridge {
     :rejected
   }
 }
+
+// A link that panics in place of sending the nth command.
+pub data PanickingLink { nth: Int }
+
+pub PanickingLink is Bridge {
+  forward status
+
+  fn send(edit self, command: Command) -> Bridge.send {
+    @nth -= 1
+    if @nth == 0 { panic("the provider has a bug") }
+    Bridge.send(command)
+  }
+}

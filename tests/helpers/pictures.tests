@@ -40,9 +40,9 @@ pub fn with_lit(regions: [Region], resolution: Resolution = wide_meter) -> Frame
   frame
 }
 
-// A dark `wide_meter` frame with these pixels lit.
-pub fn with_pixels(pixels: [(Int, Int)]) -> Frame {
-  with_lit(pixels.map(((x, y)) => Region { x, y, width: 1, height: 1 }))
+// A dark frame with these pixels lit.
+pub fn with_pixels(pixels: [(Int, Int)], resolution: Resolution = wide_meter) -> Frame {
+  with_lit(pixels.map(((x, y)) => Region { x, y, width: 1, height: 1 }), resolution)
 }
 
 // The picture with one region taken from another frame, a pixel at a time.
