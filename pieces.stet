@@ -176,7 +176,7 @@ fn try_piece(piece: PageWrite, edit checksum: u32, edit is_in_doubt: Bool) fails
   if is_in_doubt and settle(piece, edit checksum, edit is_in_doubt) { return }
 
   send(:set_page(piece.address))
-  if confirm(:on).address != piece.address { fail :wrong_address }
+  confirm_address(piece.address)
   is_in_doubt = true
   send_now(:write(piece.bytes)) catch :rejected {
     is_in_doubt = false

@@ -22,12 +22,15 @@ fn confirm(mode: Mode) -> Status fails Problem {
   status
 }
 
+// The checksum wouldn't show that good bytes had gone to the wrong place, so every write waits for
+// this. It's also the status that permits the write, which can then be sent by `send_now`.
+fn confirm_address(address: Address) fails Problem {
+  if confirm(:on).address != address { fail :wrong_address }
+}
+
 // The bridge can fall asleep by itself, so its mode is read for each command and never remembered.
-// A write also says which address the bridge has to be holding, since the checksum wouldn't show
-// that good bytes had gone to the wrong place.
-fn send(command: Command, at: Address? = none) fails Problem {
-  status = confirm(required_mode(command))
-  if command is :write(_) and status.address != at { fail :wrong_address }
+fn send(command: Command) fails Problem {
+  _ = confirm(required_mode(command))
   send_now(command)
 }
 
@@ -92,7 +95,8 @@ fn transfer(writes: [PageWrite]) fails Problem {
 
     proof crc.crc32_of_concatenation(0, pages.bytes_of(writes[..at]), write.bytes)
     send_now(:set_page(write.address))
-    send(:write(write.bytes), at: write.address)
+    confirm_address(write.address)
+    send_now(:write(write.bytes))
     status = confirm(:on)
 
     // The checksum can't show that a write is missing, since some bytes leave it as it was.
