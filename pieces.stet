@@ -1,20 +1,28 @@
 // Drawing in pieces, each of which is confirmed before the next is sent.
+//
+// Each of these layers calls the next:
+// - `transfer_in_pieces` takes the writes of a drawing.
+// - `cut_and_mend` takes one write, cuts it into pieces, and mends its page if any was damaged.
+// - `send_each_piece` takes those pieces in order.
+// - `retry_piece` takes one piece, until it's confirmed or has used its attempts.
+// - `attempt_piece` is one of those attempts.
 part of displaybridge
 
 // A piece used up its attempts, so the call gives up without starting over.
 type PieceFailure { problem: Problem }
 
 // Like `transfer`, but trouble with a piece costs at most that piece and the rest of its page.
-fn Panel.transfer_pieces(self, writes: [PageWrite], longest: Length) fails Problem | PieceFailure {
+fn Panel.transfer_in_pieces(self, writes: [PageWrite], longest: Length)
+    fails Problem | PieceFailure {
   // It sends nothing but the writes, in order, and none until the one before it is confirmed.
-  claim never uses Bridge.send except [transfer, Panel.send_write]
-  claim before transfer(cleared) { cleared.is_empty() and Panel.send_write never called }
-  claim before Panel.send_write(_, write) {
-    Panel.send_write never failed and writes.get(Panel.send_write.calls.size) == write
+  claim never uses Bridge.send except [transfer, Panel.cut_and_mend]
+  claim before transfer(cleared) { cleared.is_empty() and Panel.cut_and_mend never called }
+  claim before Panel.cut_and_mend(_, write) {
+    Panel.cut_and_mend never failed and writes.get(Panel.cut_and_mend.calls.size) == write
   }
 
   claim if succeeds {
-    Panel.send_write never failed and Panel.send_write.calls.size == writes.size
+    Panel.cut_and_mend never failed and Panel.cut_and_mend.calls.size == writes.size
   }
 
   claim if succeeds { is_left_in(:on) and has_stayed_on() }
@@ -23,12 +31,12 @@ fn Panel.transfer_pieces(self, writes: [PageWrite], longest: Length) fails Probl
   transfer([])  // This clears the checksum, and checks the bridge even if there are no writes.
   var checksum: u32 = 0
   for at, write in writes {
-    invariant Panel.send_write never failed and Panel.send_write.calls.size == at
+    invariant Panel.cut_and_mend never failed and Panel.cut_and_mend.calls.size == at
     invariant is_left_in(:on) and has_stayed_on() and has_reported(checksum)
     invariant if no_piece_was_damaged() { checksum == expected_checksum(writes[..at]) }
 
     proof crc.crc32_of_concatenation(0, pages.bytes_of(writes[..at]), write.bytes)
-    @send_write(write, longest, edit checksum)
+    @cut_and_mend(write, longest, edit checksum)
   }
 }
 
@@ -36,20 +44,20 @@ fn Panel.transfer_pieces(self, writes: [PageWrite], longest: Length) fails Probl
 // right. The write's later pieces draw over some of those, and the rest of the page covers the
 // others. That rest is empty if the write reaches the edge, as a whole picture's do. It ends at the
 // edge itself, so damage to it needs no more than its own pieces.
-fn Panel.send_write(self, write: PageWrite, longest: Length, edit checksum: u32)
+fn Panel.cut_and_mend(self, write: PageWrite, longest: Length, edit checksum: u32)
     fails Problem | PieceFailure {
-  claim never uses Bridge.send except [send_pieces]
-  claim before send_pieces(pieces) {
-    if send_pieces never called {
+  claim never uses Bridge.send except [send_each_piece]
+  claim before send_each_piece(pieces) {
+    if send_each_piece never called {
       pages.is_cut_from(pieces, write)
     } else {
-      send_pieces never failed and @redraws_past(write, pieces)
+      send_each_piece never failed and @redraws_past(write, pieces)
     }
   }
 
   claim if succeeds {
-    send_pieces never failed
-      and send_pieces.calls.size == if no_piece_was_damaged() { 1 } else { 2 }
+    send_each_piece never failed
+      and send_each_piece.calls.size == if no_piece_was_damaged() { 1 } else { 2 }
   }
 
   claim if succeeds {
@@ -60,24 +68,24 @@ fn Panel.send_write(self, write: PageWrite, longest: Length, edit checksum: u32)
     checksum == crc.crc32_of(old checksum, write.bytes)
   }
 
-  was_damaged = send_pieces(write.cut(longest), @attempts, edit checksum)
+  was_damaged = send_each_piece(write.cut(longest), @attempts, edit checksum)
   if was_damaged {
     rest = @picture.rest_of_page(write, @mounting)
-    _ = send_pieces(rest.cut(longest), @attempts, edit checksum)
+    _ = send_each_piece(rest.cut(longest), @attempts, edit checksum)
   }
 }
 
 // Returns whether any of them arrived damaged before it arrived intact.
-fn send_pieces(pieces: [PageWrite], attempts: Attempts, edit checksum: u32) -> Bool
+fn send_each_piece(pieces: [PageWrite], attempts: Attempts, edit checksum: u32) -> Bool
     fails Problem | PieceFailure {
   // It sends nothing but the pieces, in order, and none until the one before it is confirmed.
-  claim never uses Bridge.send except [send_piece]
-  claim before send_piece(piece) {
-    send_piece never failed and pieces.get(send_piece.calls.size) == piece
+  claim never uses Bridge.send except [retry_piece]
+  claim before retry_piece(piece) {
+    retry_piece never failed and pieces.get(retry_piece.calls.size) == piece
   }
 
   claim if succeeds {
-    send_piece never failed and send_piece.calls.size == pieces.size
+    retry_piece never failed and retry_piece.calls.size == pieces.size
   }
 
   claim if succeeds {
@@ -91,13 +99,13 @@ fn send_pieces(pieces: [PageWrite], attempts: Attempts, edit checksum: u32) -> B
 
   var was_damaged = false
   for at, piece in pieces {
-    invariant send_piece never failed and send_piece.calls.size == at
+    invariant retry_piece never failed and retry_piece.calls.size == at
     invariant has_stayed_on() and is_confirmed_if_sent(old checksum, checksum)
     invariant was_damaged == not no_piece_was_damaged()
     invariant was_damaged or checksum == crc.crc32_of(old checksum, pages.bytes_of(pieces[..at]))
 
     proof crc.crc32_of_concatenation(old checksum, pages.bytes_of(pieces[..at]), piece.bytes)
-    if send_piece(piece, attempts, edit checksum) { was_damaged = true }
+    if retry_piece(piece, attempts, edit checksum) { was_damaged = true }
   }
 
   was_damaged
@@ -105,7 +113,7 @@ fn send_pieces(pieces: [PageWrite], attempts: Attempts, edit checksum: u32) -> B
 
 // Returns whether it arrived damaged before it arrived intact. `checksum` follows the bridge's. It
 // isn't cleared between pieces, so that it ends as it would without them.
-fn send_piece(piece: PageWrite, attempts: Attempts, edit checksum: u32) -> Bool
+fn retry_piece(piece: PageWrite, attempts: Attempts, edit checksum: u32) -> Bool
     fails Problem | PieceFailure {
   claim before Bridge.send(command) { is_permitted_now(command) }
   claim before Bridge.send(command) { command is not :write(_) or is_holding_sent_address() }
@@ -132,13 +140,13 @@ fn send_piece(piece: PageWrite, attempts: Attempts, edit checksum: u32) -> Bool
   }
 
   // Only a cancel or a change of mode stops it before it has used all of its attempts.
-  claim try_piece.calls.size <= attempts
-  claim if fails PieceFailure(_) { try_piece.calls.size == attempts }
+  claim attempt_piece.calls.size <= attempts
+  claim if fails PieceFailure(_) { attempt_piece.calls.size == attempts }
   claim if fails Problem(problem) { problem is :canceled | :unexpected_mode(_) }
 
   var is_in_doubt = false, was_damaged = false, attempt = 1
   loop {
-    invariant attempt <= attempts and try_piece.calls.size == attempt - 1
+    invariant attempt <= attempts and attempt_piece.calls.size == attempt - 1
     invariant has_stayed_on() and was_damaged == not no_piece_was_damaged()
     invariant if is_in_doubt {
       last Bridge.send(command) returned _ and command == :write(piece.bytes)
@@ -150,7 +158,7 @@ fn send_piece(piece: PageWrite, attempts: Attempts, edit checksum: u32) -> Bool
       any settle failed :wrong_checksum(sums) { checksum == sums.reported }
     }
 
-    try_piece(piece, edit checksum, edit is_in_doubt) catch problem {
+    attempt_piece(piece, edit checksum, edit is_in_doubt) catch problem {
       if problem is :canceled | :unexpected_mode(_) { fail problem }
       if attempt == attempts { give_up_on_piece(problem) }
       if problem is :wrong_checksum(_) { was_damaged = true }
@@ -172,7 +180,7 @@ fn give_up_on_piece(problem: Problem) -> never fails Problem | PieceFailure {
 }
 
 // One attempt at a piece. If an earlier one left its write in doubt, this settles that first.
-fn try_piece(piece: PageWrite, edit checksum: u32, edit is_in_doubt: Bool) fails Problem {
+fn attempt_piece(piece: PageWrite, edit checksum: u32, edit is_in_doubt: Bool) fails Problem {
   if is_in_doubt and settle(piece, edit checksum, edit is_in_doubt) { return }
 
   send(:set_page(piece.address))

@@ -173,7 +173,7 @@ spec fn Panel.redraws_past(self, write: PageWrite, pieces: [PageWrite]) -> Bool 
 // The latest commands were a transfer of these writes in pieces. The claims in pieces.stet say what
 // it sent and checked.
 spec fn has_delivered_in_pieces(writes: [PageWrite]) -> Bool {
-  last Panel.transfer_pieces(_, sent, _) returned _
+  last Panel.transfer_in_pieces(_, sent, _) returned _
     and sent == writes
     and is_left_in(:on)
     and (has_reported(expected_checksum(writes)) or not no_piece_was_damaged())
@@ -188,7 +188,7 @@ spec fn Panel.is_undisturbed(self, writes: [PageWrite]) -> Bool {
   if @longest_write is none {
     is_undisturbed(writes)
   } else {
-    Panel.transfer_pieces.calls.size == 1 and has_stayed_on()
+    Panel.transfer_in_pieces.calls.size == 1 and has_stayed_on()
   }
 }
 
