@@ -202,7 +202,7 @@ fn Panel.draw_once(edit self, changes: [PageWrite]) fails Problem | PieceFailure
 fn Panel.deliver(self, writes: [PageWrite]) fails Problem | PieceFailure {
   claim if succeeds { @has_delivered(writes) and @is_undisturbed(writes) }
   claim if succeeds and @longest_write is none { transfer(writes) returned _ }
-  claim before retry_piece(_, attempts) { attempts == @attempts }
+  claim before PieceSender.retry_piece(sender) { sender.attempts == @attempts }
 
   match @longest_write {
     some(longest) => @transfer_in_pieces(writes, longest)

@@ -132,7 +132,7 @@ spec fn has_stayed_on() -> Bool {
 }
 
 spec fn no_piece_was_damaged() -> Bool {
-  every settle failed problem { problem is not :wrong_checksum(_) }
+  every PieceSender.settle failed problem { problem is not :wrong_checksum(_) }
 }
 
 // The last command was this piece's write. The bridge then reported that it was on, that it had
