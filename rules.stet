@@ -1,5 +1,24 @@
-// The terms that the claims about commands are written in. None of this is compiled.
+// The terms that the claims about commands are written in. None of this is compiled. They go from
+// one status up to a whole drawing, and each uses only those above it.
 part of displaybridge
+
+// ## What the bridge last reported
+
+// No command has been sent since the status was last read.
+spec fn is_status_fresh() -> Bool {
+  after Bridge.send returned _ { Bridge.status called }
+}
+
+// The last call to the bridge was a status, and it reported this mode.
+spec fn is_left_in(mode: Mode) -> Bool {
+  is_status_fresh() and last Bridge.status returned :ok(status) and status.mode == mode
+}
+
+spec fn has_reported(checksum: u32) -> Bool {
+  last Bridge.status returned :ok(status) and status.checksum == checksum
+}
+
+// ## What may be sent now
 
 // What the chip permits in each mode. It's kept apart from `required_mode`, which it checks.
 spec fn permits(status: Status, command: Command) -> Bool {
@@ -11,13 +30,15 @@ spec fn permits(status: Status, command: Command) -> Bool {
   }
 }
 
-// No command has been sent since the status was last read.
-spec fn is_status_fresh() -> Bool {
-  after Bridge.send returned _ { Bridge.status called }
-}
-
 spec fn is_permitted_now(command: Command) -> Bool {
   is_status_fresh() and last Bridge.status returned :ok(status) and permits(status, command)
+}
+
+// The last page may be only partly visible, so the address's rows matter as well as its page.
+spec fn has_rows_inside(address: Address, resolution: Resolution) -> Bool {
+  address.page * 8 < resolution.height and every row in 0..8 {
+    if pages.has_row(address.rows, row) { address.page * 8 + row < resolution.height }
+  }
 }
 
 // An address is within the panel, and so is every byte that's written at the bridge's address.
@@ -45,26 +66,7 @@ spec fn is_short_enough(command: Command, longest_write: Length?) -> Bool {
   if command is :write(bytes) and longest_write is some(longest) { bytes.size <= longest }
 }
 
-// The last page may be only partly visible, so the address's rows matter as well as its page.
-spec fn has_rows_inside(address: Address, resolution: Resolution) -> Bool {
-  address.page * 8 < resolution.height and every row in 0..8 {
-    if pages.has_row(address.rows, row) { address.page * 8 + row < resolution.height }
-  }
-}
-
-// The last call to the bridge was a status, and it reported this mode.
-spec fn is_left_in(mode: Mode) -> Bool {
-  is_status_fresh() and last Bridge.status returned :ok(status) and status.mode == mode
-}
-
-// The bridge was left in this mode, which is asleep unless powering down failed. With none, it
-// didn't answer the last status.
-spec fn is_shut_down_to(reported: Mode?) -> Bool {
-  match reported {
-    some(mode) => is_left_in(mode) and (mode == :asleep or power_down failed _)
-    none => is_status_fresh() and Bridge.status called and not last Bridge.status returned :ok(_)
-  }
-}
+// ## Going to sleep
 
 spec fn is_only_powering_down() -> Bool {
   every Bridge.send(command) returned _ { command is :display_off | :sleep }
@@ -81,7 +83,36 @@ spec fn is_unanswered_or_disobeyed() -> Bool {
 // After a cancel, Stet allows 5 seconds for cleaning up, and each call may take nearly one.
 spec fn fits_in_cleanup() -> Bool { Bridge.send.calls.size + Bridge.status.calls.size <= 5 }
 
+// The bridge was left in this mode, which is asleep unless powering down failed. With none, it
+// didn't answer the last status.
+spec fn is_shut_down_to(reported: Mode?) -> Bool {
+  match reported {
+    some(mode) => is_left_in(mode) and (mode == :asleep or power_down failed _)
+    none => is_status_fresh() and Bridge.status called and not last Bridge.status returned :ok(_)
+  }
+}
+
+// ## A transfer of whole writes
+
 spec fn command_sent(at: Int) -> Command { Bridge.send.calls[at].args.command }
+
+// What a bridge reports if these writes reach it intact, after its checksum was cleared.
+spec fn expected_checksum(writes: [PageWrite]) -> u32 { crc.crc32_of(0, pages.bytes_of(writes)) }
+
+// If the last command was a write, the bridge has since reported that it used up its address.
+spec fn is_last_write_taken() -> Bool {
+  not (last Bridge.send(command) returned _ and command is :write(_))
+    or is_status_fresh() and last Bridge.status returned :ok(status) and status.address is none
+}
+
+// Once it was cleared, and again after each write, the bridge's checksum was that of the writes so
+// far. A transfer reads the status before each command and after the last.
+spec fn has_matched_after_each(writes: [PageWrite]) -> Bool {
+  Bridge.status.calls.size == 2 + 2 * writes.size and every count in 0..=writes.size {
+    Bridge.status.calls[1 + 2 * count].result is :ok(status)
+      and status.checksum == expected_checksum(writes[..count])
+  }
+}
 
 // The latest commands cleared the checksum, and then sent each of these writes once, in order,
 // after its own address. The bridge then reported that it was on, with the checksum of just those
@@ -99,29 +130,13 @@ spec fn has_delivered(writes: [PageWrite]) -> Bool {
     and status.checksum == expected_checksum(writes)
 }
 
-// If the last command was a write, the bridge has since reported that it used up its address.
-spec fn is_last_write_taken() -> Bool {
-  not (last Bridge.send(command) returned _ and command is :write(_))
-    or is_status_fresh() and last Bridge.status returned :ok(status) and status.address is none
-}
-
-// Once it was cleared, and again after each write, the bridge's checksum was that of the writes so
-// far. A transfer reads the status before each command and after the last.
-spec fn has_matched_after_each(writes: [PageWrite]) -> Bool {
-  Bridge.status.calls.size == 2 + 2 * writes.size and every count in 0..=writes.size {
-    Bridge.status.calls[1 + 2 * count].result is :ok(status)
-      and status.checksum == expected_checksum(writes[..count])
-  }
-}
-
-// What a bridge reports if these writes reach it intact, after its checksum was cleared.
-spec fn expected_checksum(writes: [PageWrite]) -> u32 { crc.crc32_of(0, pages.bytes_of(writes)) }
-
 // The bridge was on at every status, and was sent nothing but these writes.
 spec fn is_undisturbed(writes: [PageWrite]) -> Bool {
   Bridge.send.calls.size == 1 + 2 * writes.size
     and every Bridge.status returned answer { answer is :ok(status) and status.mode == :on }
 }
+
+// ## A transfer in pieces
 
 // Every status that was answered said that the bridge was on, and no command changed its mode.
 spec fn has_stayed_on() -> Bool {
@@ -144,10 +159,6 @@ spec fn has_taken(piece: PageWrite, checksum: u32) -> Bool {
     and last Bridge.status returned :ok(status)
     and status.address is none
     and status.checksum == checksum
-}
-
-spec fn has_reported(checksum: u32) -> Bool {
-  last Bridge.status returned :ok(status) and status.checksum == checksum
 }
 
 // The last call was a status, which said that the bridge was on and had the later checksum. Or else
@@ -178,6 +189,8 @@ spec fn has_delivered_in_pieces(writes: [PageWrite]) -> Bool {
     and is_left_in(:on)
     and (has_reported(expected_checksum(writes)) or not no_piece_was_damaged())
 }
+
+// ## A drawing, whole or in pieces
 
 // These two say what fits the way that the panel draws, whole or in pieces.
 spec fn Panel.has_delivered(self, writes: [PageWrite]) -> Bool {
