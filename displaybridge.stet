@@ -119,7 +119,7 @@ pub fn Panel.switch_on(edit self) fails Failure uses Bridge {
 pub fn Panel.show(edit self, frame: Frame) fails Failure | WrongResolution uses Bridge {
   claim if succeeds { is_left_in(:on) }
   claim if succeeds and (@longest_write is none or no_piece_was_damaged()) {
-    last Bridge.status returned :ok(status) and status.checksum == frame.checksum(@mounting)
+    has_reported(frame.checksum(@mounting))
   }
 
   claim (fails WrongResolution) == (frame.resolution != @picture.resolution)
@@ -170,7 +170,7 @@ fn Panel.draw(edit self, changes: [PageWrite]) fails Failure {
     last Panel.deliver(_, writes) returned _ and @has_delivered(writes)
   }
 
-  claim if succeeds { has_sent_all_or(changes, old self) }
+  claim if succeeds { has_sent_picture_or(changes, old self) }
   claim after Panel.deliver returned _ { Bridge.send never called }
   claim with_recovery called
 
@@ -184,7 +184,7 @@ fn Panel.draw_once(edit self, changes: [PageWrite]) fails Problem | PieceFailure
     last Panel.deliver(_, writes) returned _ and @has_delivered(writes)
   }
 
-  claim if succeeds { has_sent_all_or(changes, old self) }
+  claim if succeeds { has_sent_picture_or(changes, old self) }
 
   was_confirmed = replace(edit @is_confirmed, false)
   mode = read_status().mode

@@ -70,7 +70,7 @@ fn power_down() fails Problem {
 
 // Sends the writes to a bridge that's on, and checks that they arrived intact.
 fn transfer(writes: [PageWrite]) fails Problem {
-  claim if succeeds { has_delivered(writes) and is_undisturbed(writes) }
+  claim if succeeds { has_delivered_whole(writes) and is_undisturbed_whole(writes) }
 
   // It neither goes on nor succeeds until the bridge has shown that it took the last write.
   claim before Bridge.send(_) { is_last_write_taken() }
@@ -81,7 +81,7 @@ fn transfer(writes: [PageWrite]) fails Problem {
 
   // Pixels are only called damaged if all were sent, and one of those checksums was wrong.
   claim if fails :wrong_checksum(_) {
-    is_undisturbed(writes) and not has_matched_after_each(writes)
+    is_undisturbed_whole(writes) and not has_matched_after_each(writes)
   }
 
   // Each status both confirms one write and permits the next address.

@@ -117,7 +117,7 @@ spec fn has_matched_after_each(writes: [PageWrite]) -> Bool {
 // The latest commands cleared the checksum, and then sent each of these writes once, in order,
 // after its own address. The bridge then reported that it was on, with the checksum of just those
 // bytes.
-spec fn has_delivered(writes: [PageWrite]) -> Bool {
+spec fn has_delivered_whole(writes: [PageWrite]) -> Bool {
   start = Bridge.send.calls.size - 2 * writes.size - 1
   start >= 0
     and command_sent(start) is :clear_checksum
@@ -126,12 +126,11 @@ spec fn has_delivered(writes: [PageWrite]) -> Bool {
         and command_sent(start + 2 * at + 2) == :write(write.bytes)
     }
     and is_left_in(:on)
-    and last Bridge.status returned :ok(status)
-    and status.checksum == expected_checksum(writes)
+    and has_reported(expected_checksum(writes))
 }
 
 // The bridge was on at every status, and was sent nothing but these writes.
-spec fn is_undisturbed(writes: [PageWrite]) -> Bool {
+spec fn is_undisturbed_whole(writes: [PageWrite]) -> Bool {
   Bridge.send.calls.size == 1 + 2 * writes.size
     and every Bridge.status returned answer { answer is :ok(status) and status.mode == :on }
 }
@@ -158,7 +157,7 @@ spec fn has_taken(piece: PageWrite, checksum: u32) -> Bool {
     and is_left_in(:on)
     and last Bridge.status returned :ok(status)
     and status.address is none
-    and status.checksum == checksum
+    and has_reported(checksum)
 }
 
 // The last call was a status, which said that the bridge was on and had the later checksum. Or else
@@ -190,23 +189,26 @@ spec fn has_delivered_in_pieces(writes: [PageWrite]) -> Bool {
     and (has_reported(expected_checksum(writes)) or not no_piece_was_damaged())
 }
 
+// There was just one transfer, and the bridge stayed on.
+spec fn is_undisturbed_in_pieces() -> Bool {
+  Panel.transfer_in_pieces.calls.size == 1 and has_stayed_on()
+}
+
 // ## A drawing, whole or in pieces
 
 // These two say what fits the way that the panel draws, whole or in pieces.
 spec fn Panel.has_delivered(self, writes: [PageWrite]) -> Bool {
-  if @longest_write is none { has_delivered(writes) } else { has_delivered_in_pieces(writes) }
+  if @longest_write is none { has_delivered_whole(writes) } else { has_delivered_in_pieces(writes) }
 }
 
 spec fn Panel.is_undisturbed(self, writes: [PageWrite]) -> Bool {
-  if @longest_write is none {
-    is_undisturbed(writes)
-  } else {
-    Panel.transfer_in_pieces.calls.size == 1 and has_stayed_on()
-  }
+  if @longest_write is none { is_undisturbed_whole(writes) } else { is_undisturbed_in_pieces() }
 }
 
 // The last delivery had the panel's whole picture, or else just these changes to a confirmed one.
-spec fn has_sent_all_or(changes: [PageWrite], panel: Panel) -> Bool {
+// This is as much of `has_drawn` as `Panel.draw` can claim. The picture has already been changed
+// when it's called, so it can name the changes, but not the picture that they were made to.
+spec fn has_sent_picture_or(changes: [PageWrite], panel: Panel) -> Bool {
   last Panel.deliver(_, writes) returned _
     and (panel.picture.is_drawn_by(writes, panel.mounting)
       or panel.is_confirmed and panel.is_undisturbed(writes) and writes == changes)
@@ -214,6 +216,8 @@ spec fn has_sent_all_or(changes: [PageWrite], panel: Panel) -> Bool {
 
 // What was delivered leaves a viewer seeing this picture the right way up. Either it has every
 // pixel, or the bridge still held the earlier picture, and it has every pixel that differs.
+// Each public drawing claims this, since it knows the earlier picture. It follows from
+// `has_sent_picture_or`, once the changes are known to turn that picture into this one.
 spec fn has_drawn(picture: Frame, earlier: Panel) -> Bool {
   last Panel.deliver(_, writes) returned _
     and earlier.has_delivered(writes)
