@@ -139,8 +139,7 @@ fn Frame.page_changes(self, earlier: Frame, page: Size, mounting: Mounting) -> L
     }
   }
 
-  whole = @resolution.whole()
-  (was, now) = (earlier.page_write(whole, page, mounting), @page_write(whole, page, mounting))
+  (was, now) = (earlier.page_from(page, 0, mounting), @page_from(page, 0, mounting))
   runs = changed_runs(was.bytes, now.bytes)
   var writes = List<PageWrite>()
   for at, run in runs {
@@ -169,10 +168,18 @@ internal fn Frame.rest_of_page(self, write: PageWrite, mounting: Mounting) -> Pa
     if result.covers(x, y) { result.lights(x, y) == @is_lit_on_bridge(x, y, mounting) }
   }
 
+  // The driver only makes writes that fit. That would be a `proved require`, but one can't pass
+  // through the closure that a drawing gives to `with_recovery`, so it's checked here.
   if not write.fits(@resolution) { panic("a write lies inside its panel") }
-  end = write.address.column + write.bytes.size
-  rest = Region { x: end, y: 0, width: @resolution.width - end, height: @resolution.height }
-  @page_write(rest, write.address.page, mounting)
+  @page_from(write.address.page, write.address.column + write.bytes.size, mounting)
+}
+
+// All the visible rows of one of the bridge's pages, from this column to its right edge.
+fn Frame.page_from(self, page: Size, column: Size, mounting: Mounting) -> PageWrite {
+  require page < @resolution.page_count(), column <= @resolution.width
+
+  rows = rows_between(0, @resolution.height - page * rows_per_page)
+  @write_at(Address { page, column, rows }, @resolution.width - column, mounting)
 }
 
 // The part of a region that lies in one page. Both are in the bridge's coordinates.
@@ -195,12 +202,27 @@ fn Frame.page_write(self, region: Region, page: Size, mounting: Mounting) -> Pag
 
   top = region.y - page * rows_per_page
   rows = rows_between(top, top + region.height)
-  bytes = match mounting {
-    :upright => @pages[page][region.x..region.x + region.width].map(byte => byte & rows)
-    :upside_down => List.filled_by(region.width, at => @turned_byte(page, region.x + at) & rows)
+  @write_at(Address { page, column: region.x, rows }, region.width, mounting)
+}
+
+// The write of this frame's pixels that starts at this address, and is this many columns wide.
+fn Frame.write_at(self, address: Address, width: Size, mounting: Mounting) -> PageWrite {
+  require address.page < @resolution.page_count(), address.column + width <= @resolution.width
+
+  claim result.address == address and result.bytes.size == width
+  claim every x: Int, y: Int {
+    if result.covers(x, y) and @resolution.has_pixel(x, y) {
+      result.lights(x, y) == @is_lit_on_bridge(x, y, mounting)
+    }
   }
 
-  PageWrite { address: Address { page, column: region.x, rows }, bytes }
+  Address { page, column, rows } = address
+  bytes = match mounting {
+    :upright => @pages[page][column..column + width].map(byte => byte & rows)
+    :upside_down => List.filled_by(width, at => @turned_byte(page, column + at) & rows)
+  }
+
+  PageWrite { address, bytes }
 }
 
 // One column of a page of an upside-down panel. Unless the height is a multiple of 8, its rows come

@@ -77,6 +77,10 @@ fn Patch.apply(take self, edit picture: Frame, mounting: Mounting) -> List<PageW
   }
 
   picture.apply_all(@writes)
+
+  // A patch's writes are upright, so an upright panel can take them as they are. Upside down, the
+  // bridge's pages divide the region elsewhere, so they're made again from the picture. That has
+  // this patch's own pixels now, since the later patches haven't been applied yet.
   match mounting {
     :upright => take @writes
     :upside_down => picture.page_writes(@region, mounting)
