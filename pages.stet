@@ -68,6 +68,7 @@ pub fn PageWrite.cut(self, longest: Length) -> List<PageWrite> {
       piece.bytes.size == longest or at == pieces.size - 1 and start == @bytes.size
     }
 
+    // The pieces so far draw what the write does to the left of `start`, and nothing else.
     invariant every x: Int, y: Int {
       pixel_written(pieces, x, y)
         == if @covers(x, y) and x < @address.column + start { some(@lights(x, y)) } else { none }
